@@ -1,15 +1,172 @@
 // The tray, and every change that can be made to it.
+import ./measure { Depth }
 import ./piece { Block, Number, Piece, Shape }
 
-pub type Tray { pub readonly loose: List<Block> = [] }
+// A lane is a row of blocks, from the top down. Lane i is the run of core between markers i and
+// i + 1. One more lane comes last, for the loose pieces that haven't been placed.
+pub type Tray {
+  pub readonly markers: List<Depth> = [],
+  pub readonly lanes: List<List<Block>> = [[]],
+}
+  claim @lanes.size == max(@markers.size, 1)
+  claim every i in 1..@markers.size { @markers[i - 1] < @markers[i] }
+  // The pieces between two markers never total more than the distance between them.
+  claim every i in 0..@markers.size - 1 { core_in(@lanes[i]) <= @markers[i + 1] - @markers[i] }
+
+// The length of all the pieces in these blocks. The claims use this, and the code `total_length`.
+pub spec fn core_in(blocks: [Block]) -> Int {
+  claim result >= 0
+
+  blocks.sum(block => block.pieces.sum(piece => piece.shape.length))
+}
+
+// The position of a block.
+pub data Place { lane: Size, block: Size }
+
+// Why a change wasn't made.
+pub type Refusal = too_long(excess: Int) | marker_exists | no_such_marker
 
 pub fn Tray.new() -> Tray { Tray {} }
 
-pub fn Tray.pieces(self) -> List<Piece> { @loose.flat_map(block => block.pieces) }
+pub fn Tray.loose_lane(self) -> Size { @lanes.size - 1 }
+
+pub fn Tray.has(self, place: Place) -> Bool {
+  place.lane < @lanes.size and place.block < @lanes[place.lane].size
+}
+
+pub fn Tray.block(self, place: Place) -> read Block {
+  require @has(place)
+
+  @lanes[place.lane][place.block]
+}
+
+pub fn Tray.pieces(self) -> List<Piece> {
+  @lanes.flat_map(blocks => blocks.flat_map(block => block.pieces))
+}
+
+pub fn total_length(blocks: [Block]) -> Int {
+  claim result == core_in(blocks)
+
+  blocks.sum(block => block.length())
+}
+
+// The length of a run that none of its pieces accounts for.
+pub fn Tray.missing(self, run: Size) -> Int {
+  require run < @loose_lane()
+
+  claim result >= 0
+  claim result + core_in(@lanes[run]) == @markers[run + 1] - @markers[run]
+
+  @markers[run + 1] - @markers[run] - total_length(@lanes[run])
+}
+
+// Refuses to add this much to a run that has less than that missing.
+fn Tray.check_room(self, lane: Size, added: Int) {
+  if lane < @loose_lane() and added > @missing(lane) {
+    fail Refusal.too_long(added - @missing(lane))
+  }
+}
 
 // Adds a piece at the end of the loose lane, and returns the number to write on it.
 pub fn Tray.add_piece(edit self, take shape: Shape) -> Number {
   number = (@pieces().map(piece => piece.number).max() else 0) + 1
-  @loose.push(Block { pieces: [Piece { number, shape }] })
+  loose = @loose_lane()
+  @lanes[loose].push(Block { pieces: [Piece { number, shape }] })
   number
+}
+
+// Takes a block out, and puts it back so that it ends up at `to`.
+pub fn Tray.move(edit self, from: Place, to: Place) {
+  require @has(from), to.lane < @lanes.size
+  require to.block <= @lanes[to.lane].size - if to.lane == from.lane { 1 } else { 0 }
+
+  // It's refused only if there's no room, and then nothing changes.
+  claim fails
+    == old (to.lane != from.lane
+      and to.lane < @loose_lane()
+      and @block(from).length() > @missing(to.lane))
+  claim if fails { self == old self }
+
+  // The block arrives whole, and the others keep their order.
+  claim if succeeds {
+    @lanes[to.lane][to.block] == (old @lanes)[from.lane][from.block]
+  }
+
+  claim if succeeds { without(@lanes, to) == without(old @lanes, from) }
+  claim @markers == old @markers
+
+  if to.lane != from.lane { @check_room(to.lane, @block(from).length()) }
+  block = @lanes[from.lane].remove(from.block)
+  @lanes[to.lane].insert(to.block, block)
+}
+
+spec fn without(lanes: [List<Block>], place: Place) -> [List<Block>] {
+  lanes.with_item_at(place.lane, lanes[place.lane].without(place.block))
+}
+
+// How many times the lanes hold this very block, with the same pieces facing the same way.
+spec fn block_count(lanes: [List<Block>], wanted: Block) -> Int {
+  lanes.sum(blocks => blocks.count(block => block == wanted))
+}
+
+// A marker outside the others adds an empty run, and one between them splits a run.
+pub fn Tray.add_marker(edit self, depth: Depth) {
+  claim fails == (old @markers).has(depth)
+  claim if fails { self == old self } else { is_permutation(@markers, old @markers + [depth]) }
+  claim every block: Block { block_count(@lanes, block) == block_count(old @lanes, block) }
+
+  if @markers.has(depth) { fail Refusal.marker_exists }
+  at = @markers.find_where(marker => marker > depth) else @markers.size
+  if 0 < at < @markers.size {
+    parts = split(@lanes[at - 1], depth - @markers[at - 1], @markers[at] - depth)
+    @lanes[at - 1] = parts.above
+    @lanes.insert(at, parts.below)
+    @lanes[@lanes.size - 1].append(parts.across)
+  } else if not @markers.is_empty() {
+    @lanes.insert(if at == 0 { 0 } else { at - 1 }, [])
+  }
+
+  @markers.insert(at, depth)
+}
+
+data Split { above: List<Block>, across: List<Block>, below: List<Block> }
+
+// Keeps as many blocks above a new marker as fit there, and puts the rest below. If they don't fit
+// there either, the first of them lies across the marker.
+fn split(blocks: [Block], room_above: Int, room_below: Int) -> Split {
+  proved require room_above >= 0, room_below >= 0, core_in(blocks) <= room_above + room_below
+
+  claim result.above + result.across + result.below == blocks
+  claim core_in(result.above) <= room_above and core_in(result.below) <= room_below
+
+  var filled = 0
+  for at, block in blocks {
+    invariant filled == core_in(blocks[..at]) and filled <= room_above
+
+    filled += block.length()
+    if filled > room_above {
+      end = if total_length(blocks[at..]) > room_below { at + 1 } else { at }
+      return Split { above: blocks[..at], across: blocks[at..end], below: blocks[end..] }
+    }
+  }
+
+  Split { above: blocks, across: [], below: [] }
+}
+
+// The runs on both sides of the marker become one. If there's only one, its blocks go loose.
+pub fn Tray.remove_marker(edit self, depth: Depth) {
+  claim succeeds == (old @markers).has(depth)
+  claim if fails { self == old self } else { is_permutation(@markers + [depth], old @markers) }
+  claim every block: Block { block_count(@lanes, block) == block_count(old @lanes, block) }
+
+  at = @markers.find(depth) else fail Refusal.no_such_marker
+  if 0 < at < @markers.size - 1 {
+    blocks = @lanes.remove(at)
+    @lanes[at - 1].append(blocks)
+  } else if @markers.size > 1 {
+    blocks = @lanes.remove(if at == 0 { 0 } else { at - 1 })
+    @lanes[@lanes.size - 1].append(blocks)
+  }
+
+  _ = @markers.remove(at)
 }

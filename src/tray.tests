@@ -1,0 +1,60 @@
+import ./samples { layout, shale, tray_of }
+
+fn at(lane: Size, block: Size) -> Place { Place { lane, block } }
+
+test "a new piece is loose, and gets a number that no other has" {
+  var tray = tray_of([0, 1000], [[100, 200]])
+  expect tray.add_piece(shale(50)) == 3
+  expect layout(tray) == "1 2 | 3"
+}
+
+test "a run can be filled exactly, but not by a millimeter more" {
+  var tray = tray_of([5000, 6000], [[600], [401, 400]])
+  expect tray.missing(0) == 400
+  expect tray.move(at(1, 0), at(0, 0)) fails :too_long(1)
+  tray.move(at(1, 1), at(0, 0))
+  expect layout(tray) == "3 1 | 2" and tray.missing(0) == 0
+}
+
+test "a full run can still be reordered" {
+  var tray = tray_of([0, 600], [[100, 200, 300]])
+  tray.move(at(0, 0), at(0, 2))
+  expect layout(tray) == "2 3 1 |"
+}
+
+test "markers can be entered in any order, but only once" {
+  var tray = tray_of([2000, 3000], [[100], [50]])
+  tray.add_marker(4000)
+  tray.add_marker(0)
+  expect tray.markers == [0, 2000, 3000, 4000] and layout(tray) == "| 1 | | 2"
+  expect tray.add_marker(3000) fails :marker_exists
+}
+
+test "a marker inside a run splits it, and a piece that would lie across it goes loose" {
+  (depth, expected) = each(
+    (100, "| 1 2 3 |"),
+    (300, "1 | 2 3 |"),
+    (400, "1 | 2 3 |"),
+    (401, "1 | 3 | 2"),
+    (600, "1 2 | 3 |"),
+    (900, "1 2 3 | |"),
+  )
+  var tray = tray_of([0, 1000], [[300, 300, 300]])
+  tray.add_marker(depth)
+  expect layout(tray) == expected
+}
+
+test "removing a marker joins two runs, or sets the outer one's pieces loose" {
+  (depth, expected) = each((0, "2 | 3 1"), (500, "1 2 | 3"), (1000, "1 | 3 2"))
+  var tray = tray_of([0, 500, 1000], [[100], [200], [300]])
+  tray.remove_marker(depth)
+  expect layout(tray) == expected
+  expect tray.remove_marker(depth) fails :no_such_marker
+}
+
+test "every marker can be removed" {
+  var tray = tray_of([0, 500], [[100]])
+  tray.remove_marker(0)
+  tray.remove_marker(500)
+  expect layout(tray) == "1" and tray.markers.is_empty()
+}
