@@ -31,5 +31,28 @@ pub data Block { pieces: List<Piece> } where pieces.size > 0
 
 pub fn Block.length(self) -> Int { @pieces.sum(piece => piece.shape.length) }
 
+// Turns the block end for end, as one rigid stick of core.
+pub fn Block.flipped(self) -> Block {
+  claim result.pieces.size == @pieces.size
+  claim every i, piece in @pieces {
+    result.pieces[@pieces.size - 1 - i] == Piece { ..piece, is_flipped: not piece.is_flipped }
+  }
+
+  claim result.pieces.sum(piece => piece.shape.length) == @pieces.sum(piece => piece.shape.length)
+
+  Block {
+    pieces: @pieces.reversed().map(piece => Piece { ..piece, is_flipped: not piece.is_flipped }),
+  }
+}
+
+// A flip never pulls a fit apart: the two ends that touched before it still touch after it.
+pub proof fn flip_keeps_fits(block: Block, lower: Size) {
+  require 0 < lower < block.pieces.size
+
+  spec at = block.pieces.size - lower
+  claim block.flipped().pieces[at - 1].bottom() == block.pieces[lower].top()
+  claim block.flipped().pieces[at].top() == block.pieces[lower - 1].bottom()
+}
+
 expect parse_rock(" Red Shale ") == "red shale"
 expect parse_rock(each("", "  ")) is none

@@ -24,7 +24,7 @@ pub spec fn core_in(blocks: [Block]) -> Int {
 pub data Place { lane: Size, block: Size }
 
 // Why a change wasn't made.
-pub type Refusal = too_long(excess: Int) | marker_exists | no_such_marker
+pub type Refusal = too_long(excess: Int) | marker_exists | no_such_marker | is_fitted
 
 pub fn Tray.new() -> Tray { Tray {} }
 
@@ -102,6 +102,65 @@ pub fn Tray.move(edit self, from: Place, to: Place) {
 
 spec fn without(lanes: [List<Block>], place: Place) -> [List<Block>] {
   lanes.with_item_at(place.lane, lanes[place.lane].without(place.block))
+}
+
+pub fn Tray.flip(edit self, place: Place) {
+  require @has(place)
+
+  claim @lanes[place.lane][place.block] == (old @lanes)[place.lane][place.block].flipped()
+  claim without(@lanes, place) == without(old @lanes, place) and @markers == old @markers
+
+  @lanes[place.lane][place.block] = @block(place).flipped()
+}
+
+// Confirms that this block fits the next one in its lane, which makes them one block.
+pub fn Tray.confirm_fit(edit self, place: Place) {
+  require @has(place), place.block + 1 < @lanes[place.lane].size
+
+  claim is_fused(old @lanes, @lanes, place) and @markers == old @markers
+
+  lower = @lanes[place.lane].remove(place.block + 1)
+  @lanes[place.lane][place.block].pieces.append(lower.pieces)
+}
+
+// Breaks a block in two, leaving `count` pieces in the upper one.
+pub fn Tray.release_fit(edit self, place: Place, count: Size) {
+  require @has(place), 0 < count < @lanes[place.lane][place.block].pieces.size
+
+  claim is_fused(@lanes, old @lanes, place) and @markers == old @markers
+  claim @lanes[place.lane][place.block].pieces.size == count
+
+  pieces = copy @block(place).pieces
+  @lanes[place.lane][place.block] = Block { pieces: pieces[..count] }
+  @lanes[place.lane].insert(place.block + 1, Block { pieces: pieces[count..] })
+}
+
+// Whether the only difference is that the block at `place` and the next one have become one.
+spec fn is_fused(apart: [List<Block>], fused: [List<Block>], place: Place) -> Bool {
+  (lane, at) = (place.lane, place.block)
+  fused[lane][at].pieces == apart[lane][at].pieces + apart[lane][at + 1].pieces
+    and without(fused, place) == without(without(apart, place), place)
+}
+
+// Corrects the measurements of one of a block's pieces.
+pub fn Tray.correct(edit self, place: Place, index: Size, take shape: Shape) {
+  require @has(place), index < @lanes[place.lane][place.block].pieces.size
+
+  claim if fails { self == old self }
+
+  @check_room(place.lane, shape.length - @block(place).pieces[index].shape.length)
+  @lanes[place.lane][place.block].pieces[index].shape = shape
+}
+
+// Removes a piece that was entered by mistake. Its fits have to be released first.
+pub fn Tray.remove_piece(edit self, place: Place) {
+  require @has(place)
+
+  claim fails == ((old @lanes)[place.lane][place.block].pieces.size > 1)
+  claim if fails { self == old self } else { @lanes == without(old @lanes, place) }
+
+  if @block(place).pieces.size > 1 { fail Refusal.is_fitted }
+  _ = @lanes[place.lane].remove(place.block)
 }
 
 // How many times the lanes hold this very block, with the same pieces facing the same way.

@@ -58,3 +58,48 @@ test "every marker can be removed" {
   tray.remove_marker(500)
   expect layout(tray) == "1" and tray.markers.is_empty()
 }
+
+test "confirmed pieces move and flip as one, until they're released" {
+  var tray = tray_of([0, 1000], [[], [100, 200, 300, 400]])
+  tray.flip(at(1, 1))
+  tray.confirm_fit(at(1, 0))
+  tray.confirm_fit(at(1, 0))
+  expect layout(tray) == "| 1=2'=3 4"
+
+  tray.move(at(1, 0), at(0, 0))
+  tray.flip(at(0, 0))
+  expect layout(tray) == "3'=2=1' | 4"
+
+  tray.release_fit(at(0, 0), 1)
+  tray.flip(at(0, 0))
+  expect layout(tray) == "3 2=1' | 4"
+}
+
+test "a block stays out of a run that only some of its pieces would fit" {
+  var tray = tray_of([0, 250], [[], [100, 200]])
+  tray.confirm_fit(at(1, 0))
+  expect tray.move(at(1, 0), at(0, 0)) fails :too_long(50)
+}
+
+test "a new marker never breaks a block" {
+  var tray = tray_of([0, 600], [[300, 300]])
+  tray.confirm_fit(at(0, 0))
+  tray.add_marker(300)
+  expect layout(tray) == "| | 1=2"
+}
+
+test "a correction can't overfill a run" {
+  var tray = tray_of([0, 500], [[100, 200]])
+  expect tray.correct(at(0, 0), 0, shale(301)) fails :too_long(1)
+  tray.correct(at(0, 0), 0, shale(300))
+  expect tray.missing(0) == 0
+}
+
+test "a piece is removed only once its fits are released" {
+  var tray = tray_of([0, 500], [[100, 200]])
+  tray.confirm_fit(at(0, 0))
+  expect tray.remove_piece(at(0, 0)) fails :is_fitted
+  tray.release_fit(at(0, 0), 1)
+  tray.remove_piece(at(0, 0))
+  expect layout(tray) == "2 |" and tray.missing(0) == 300
+}
