@@ -44,6 +44,15 @@ pub fn Tray.pieces(self) -> List<Piece> {
   @lanes.flat_map(blocks => blocks.flat_map(block => block.pieces))
 }
 
+pub fn Tray.pieces_in(self, lane: Size) -> List<Piece> {
+  require lane < @lanes.size
+
+  claim result == @lanes[lane].flat_map(block => block.pieces)
+  claim result.sum(piece => piece.shape.length) == core_in(@lanes[lane])
+
+  @lanes[lane].flat_map(block => block.pieces)
+}
+
 pub fn total_length(blocks: [Block]) -> Int {
   claim result == core_in(blocks)
 
