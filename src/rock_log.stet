@@ -1,0 +1,84 @@
+// The original log, which says what rock was found at each depth when the core was drilled.
+import ./measure { Depth }
+import ./piece { Rock }
+
+pub data Span { top: Depth, bottom: Depth } where top < bottom
+
+pub data Interval { span: Span, rock: Rock }
+
+// The log may have gaps, where it says nothing.
+pub type RockLog { pub readonly intervals: List<Interval> = [] }
+  // It never gives two rocks for one depth.
+  claim every i in 0..@intervals.size {
+    every j in i + 1..@intervals.size { @intervals[i].span.bottom <= @intervals[j].span.top }
+  }
+
+pub fn RockLog.new() -> RockLog { RockLog {} }
+
+// Replaces whatever the log says about this span. With no rock, that leaves a gap.
+pub fn RockLog.record(edit self, span: Span, rock: Rock?) {
+  var intervals = List<Interval>()
+  for interval in @intervals {
+    if interval.span.top < span.top {
+      bottom = min(interval.span.bottom, span.top)
+      intervals.push(Interval { ..interval, span: Span { top: interval.span.top, bottom } })
+    }
+  }
+
+  if rock is some(named) { intervals.push(Interval { span, rock: named }) }
+  for interval in @intervals {
+    if interval.span.bottom > span.bottom {
+      top = max(interval.span.top, span.bottom)
+      intervals.push(Interval { ..interval, span: Span { top, bottom: interval.span.bottom } })
+    }
+  }
+
+  @intervals = intervals
+}
+
+// The rock in the millimeter below this depth.
+pub fn RockLog.rock_at(self, depth: Int) -> Str? {
+  interval = try @intervals.get(@intervals.partition_point(each => each.span.bottom <= depth))
+  if interval.span.top <= depth { interval.rock } else { none }
+}
+
+// `unlogged` means that the log doesn't confirm the rocks, but has a gap where they could be.
+pub type Verdict = agrees | unlogged | conflicts
+
+// A rock that's seen in the core, and the shallowest millimeter that it could be in.
+pub data Sample { rock: Str, depth: Int }
+
+// Compares the log with two samples that can slide down together by up to `slack`. The best
+// position decides.
+pub fn RockLog.verdict(self, upper: Sample, lower: Sample, slack: Size) -> Verdict {
+  // The answer only changes where a sample crosses the edge of an interval.
+  var shifts: List<Int> = [0]
+  for interval in @intervals {
+    for edge in [interval.span.top, interval.span.bottom] {
+      for shift in [edge - upper.depth, edge - lower.depth] {
+        if 0 < shift <= slack { shifts.push(shift) }
+      }
+    }
+  }
+
+  verdicts = shifts.map(shift => both(@compare(upper, shift), @compare(lower, shift)))
+  if verdicts.has(:agrees) {
+    :agrees
+  } else if verdicts.has(:unlogged) {
+    :unlogged
+  } else {
+    :conflicts
+  }
+}
+
+fn RockLog.compare(self, sample: Sample, shift: Int) -> Verdict {
+  logged = @rock_at(sample.depth + shift) else return :unlogged
+  if logged == sample.rock { :agrees } else { :conflicts }
+}
+
+table both(upper: Verdict, lower: Verdict) -> Verdict {
+  :conflicts | _          => :conflicts
+  _          | :conflicts => :conflicts
+  :agrees    | :agrees    => :agrees
+  _          | _          => :unlogged
+}
