@@ -1,6 +1,8 @@
 // Trays for the tests of several modules.
 import ./measure { Depth, Length }
 import ./piece { End, Shape }
+import ./restoration { Restoration }
+import ./rock_log { Span }
 import ./tray { Place, Tray }
 
 pub fn shale(length: Length) -> Shape {
@@ -21,6 +23,27 @@ pub fn tray_of(markers: [Depth], lanes: [List<Length>]) -> Tray {
   }
 
   tray
+}
+
+// Sandstone lies on shale, with their contact at 10.400 m. Pieces 1 to 3 are in their true order in
+// the first run, which has 100 mm missing. Piece 4 is below the next marker, and 5 is loose.
+pub fn worked_example() -> Restoration {
+  var work = Restoration {
+    tray: tray_of([10_000, 11_000, 12_000], [[200, 300, 400], [600], [250]]),
+  }
+
+  ends: List<(End, End)> = [
+    (End { rock: "sandstone", angle: 90 }, End { rock: "sandstone", angle: 40 }),
+    (End { rock: "sandstone", angle: 42 }, End { rock: "shale", angle: 70 }),
+    (End { rock: "shale", angle: 60 }, End { rock: "shale", angle: 33 }),
+  ]
+  for block, (a, b) in ends {
+    work.tray.correct(Place { lane: 0, block }, 0, Shape { length: 200 + 100 * block, a, b })
+  }
+
+  work.log.record(Span { top: 10_000, bottom: 10_400 }, "sandstone")
+  work.log.record(Span { top: 10_400, bottom: 12_000 }, "shale")
+  work
 }
 
 // Shows a tray as in "1 2'=3 | | 4", with | between lanes, = for a fit and ' for a flipped piece.

@@ -1,0 +1,67 @@
+import ./grade { Grade }
+import ./rock_log { Span }
+import ./samples { tray_of, worked_example }
+
+fn grades(work: Restoration, lane: Size) -> List<Grade> {
+  slots = work.slots(lane)
+  List.filled_by(slots.size - 1, i => work.join(slots[i], slots[i + 1]).grade())
+}
+
+test "pieces in their true order agree with each other and the log" {
+  work = worked_example()
+  expect grades(work, 0) == [:good, :fair]
+  expect work.slots(0).all(slot => work.verdict(slot) is :agrees)
+}
+
+test "a piece that's upside down conflicts with the log, and spoils both its joins" {
+  var work = worked_example()
+  work.tray.flip(Place { lane: 0, block: 1 })
+  expect grades(work, 0) == [:poor, :poor]
+  expect work.verdict(work.slots(0)[1]) == :conflicts
+}
+
+test "ends that match perfectly are poor at a depth where the log has another rock" {
+  var work = worked_example()
+  work.tray.confirm_fit(Place { lane: 0, block: 0 })
+  work.tray.move(Place { lane: 0, block: 0 }, Place { lane: 0, block: 1 })
+  expect grades(work, 0)[1] == :poor
+}
+
+test "a join across a marker is compared with the log at that marker only" {
+  var work = worked_example()
+  (upper, lower) = (work.slots(0)[2], work.slots(1)[0])
+  expect work.slot_above(1) == upper and work.slot_below(0) == lower
+  expect work.join(upper, lower).grade() == :good
+
+  work.log.record(Span { top: each(10_999, 11_000), bottom: 11_001 }, "coal")
+  expect work.join(upper, lower).grade() == :poor
+}
+
+test "loose pieces aren't the neighbors of any run" {
+  work = worked_example()
+  expect work.slot_above(0) is none and work.slot_below(1) is none
+  expect work.slot_above(2) is none and work.slot_below(2) is none
+}
+
+test "a join reaches exactly as far as the missing length lets it" {
+  // The join can be from 100 to 150 mm down, and needs shale on both sides.
+  (top, bottom, expected) = each(
+    (0, 100, Verdict.conflicts),
+    (0, 101, Verdict.agrees),
+    (149, 250, Verdict.agrees),
+    (150, 250, Verdict.conflicts),
+  )
+  var work = Restoration { tray: tray_of([0, 250], [[100, 100]]) }
+  work.log.record(Span { top: 0, bottom: 250 }, "coal")
+  work.log.record(Span { top, bottom }, "shale")
+  expect work.join(work.slots(0)[0], work.slots(0)[1]).log == expected
+}
+
+test "the log says nothing about a join that has no possible depth" {
+  var work = Restoration { tray: tray_of([0], []) }
+  if each(false, true) { work.tray.add_marker(150) }
+  for _ in 0..2 { _ = work.tray.add_piece(samples.shale(100)) }
+  work.log.record(Span { top: 0, bottom: 1000 }, "shale")
+  slots = work.slots(work.tray.loose_lane())
+  expect work.join(slots[0], slots[1]).log == :unlogged
+}
