@@ -11,13 +11,23 @@ pub type Length = Int where 1 <= it <= max_depth
 // angle has no sign, and flipping a piece doesn't change it.
 pub type Angle = Int where 0 <= it <= 90
 
+type Meters = Decimal(3)
+
+// Reads meters, with up to three decimal places.
+pub fn parse_depth(text: Str) -> Depth? { Depth.of((try Meters.read(text.trim())).units) }
+
 // Reads whole millimeters.
 pub fn parse_length(text: Str) -> Length? { Length.of(try text.trim().to_int()) }
 
 pub fn parse_angle(text: Str) -> Angle? { Angle.of(try text.trim().to_int()) }
 
+pub fn meters_text(millimeters: Int) -> Text { Meters.units(millimeters).text() }
+
 pub fn length_text(millimeters: Int) -> Text { "{millimeters.with_commas()} mm" }
 
+expect parse_depth("120.5") == 120_500 and parse_depth(" 0 ") == 0
+expect parse_depth(each("", "-1", "1.2345", "1,5", "100000")) is none
+expect meters_text(120_050) == "120.050"
 expect parse_length(" 215 ") == 215
 expect parse_length(each("", "0", "-5", "21.5", "100000000")) is none
 expect parse_angle("0") == 0 and parse_angle("90") == 90

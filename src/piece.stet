@@ -1,4 +1,5 @@
 // Pieces of core, and the blocks that confirmed fits make of them.
+import json { Json }
 import unicode
 import ./measure { Angle, Length }
 
@@ -8,6 +9,8 @@ pub type Rock = Text where it.size > 0
 pub fn parse_rock(text: Str) -> Rock? { Rock.of(unicode.name_key(text)) }
 
 pub data End { rock: Rock, angle: Angle }
+
+pub End is Json
 
 // What the curator measures. She calls one end A and the other B, and they keep those names.
 pub data Shape { length: Length, a: End, b: End }

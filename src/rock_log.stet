@@ -15,6 +15,15 @@ pub type RockLog { pub readonly intervals: List<Interval> = [] }
 
 pub fn RockLog.new() -> RockLog { RockLog {} }
 
+// Rebuilds a log that was saved. It's none if the intervals overlap or are out of order.
+pub fn RockLog.restore(take intervals: List<Interval>) -> RockLog? {
+  for i in 1..intervals.size {
+    if intervals[i - 1].span.bottom > intervals[i].span.top { return none }
+  }
+
+  RockLog { intervals }
+}
+
 // Replaces whatever the log says about this span. With no rock, that leaves a gap.
 pub fn RockLog.record(edit self, span: Span, rock: Rock?) {
   var intervals = List<Interval>()

@@ -28,6 +28,21 @@ pub type Refusal = too_long(excess: Int) | marker_exists | no_such_marker | is_f
 
 pub fn Tray.new() -> Tray { Tray {} }
 
+// Rebuilds a tray that was saved. It's none if that breaks any of a tray's rules.
+pub fn Tray.restore(take markers: List<Depth>, take lanes: List<List<Block>>) -> Tray? {
+  claim if result is some(tray) { tray.markers == markers and tray.lanes == lanes }
+
+  if lanes.size != max(markers.size, 1) { return none }
+  for run in 0..lanes.size - 1 {
+    distance = markers[run + 1] - markers[run]
+    if distance <= 0 or total_length(lanes[run]) > distance { return none }
+  }
+
+  tray = Tray { markers, lanes }
+  numbers = tray.pieces().map(piece => piece.number)
+  if Set.of(numbers).size == numbers.size { tray } else { none }
+}
+
 pub fn Tray.loose_lane(self) -> Size { @lanes.size - 1 }
 
 pub fn Tray.has(self, place: Place) -> Bool {
@@ -47,7 +62,6 @@ pub fn Tray.pieces(self) -> List<Piece> {
 pub fn Tray.pieces_in(self, lane: Size) -> List<Piece> {
   require lane < @lanes.size
 
-  claim result == @lanes[lane].flat_map(block => block.pieces)
   claim result.sum(piece => piece.shape.length) == core_in(@lanes[lane])
 
   @lanes[lane].flat_map(block => block.pieces)
@@ -78,7 +92,10 @@ fn Tray.check_room(self, lane: Size, added: Int) {
 
 // Adds a piece at the end of the loose lane, and returns the number to write on it.
 pub fn Tray.add_piece(edit self, take shape: Shape) -> Number {
-  number = (@pieces().map(piece => piece.number).max() else 0) + 1
+  used = Set.of(@pieces().map(piece => piece.number))
+  var number: Number = 1
+  while used.has(number) { number += 1 }
+
   loose = @loose_lane()
   @lanes[loose].push(Block { pieces: [Piece { number, shape }] })
   number

@@ -1,0 +1,88 @@
+// The saved file, which is JSON. Missing lengths and depth ranges are written for its readers, and
+// are worked out afresh when it's opened.
+import json { Json }
+import ./measure { Depth, Length }
+import ./piece { Block, End, Number, Piece, Rock, Shape }
+import ./restoration { Restoration, Slot }
+import ./rock_log { Interval, RockLog, Span }
+import ./tray { Tray }
+
+data SavedTray { markers_mm: List<Depth>, lanes: List<SavedLane>, log: List<SavedInterval> }
+
+SavedTray is Json { is_saved = true }
+
+// The last lane is the loose one, which has no missing length.
+data SavedLane { missing_mm: Int?, blocks: List<SavedBlock> }
+data SavedBlock { pieces: List<SavedPiece> } where pieces.size > 0, "a block has no pieces"
+
+data SavedPiece {
+  number: Number,
+  length_mm: Length,
+  a: End,
+  b: End,
+  is_flipped: Bool,
+  shallowest_top_mm: Int?,
+  deepest_bottom_mm: Int?,
+}
+
+data SavedInterval { top_mm: Depth, bottom_mm: Depth, rock: Rock }
+  where top_mm < bottom_mm, "an interval's top isn't above its bottom"
+
+pub data Damaged { reason: LogLine }
+
+pub fn encode(work: Restoration) -> Text {
+  lanes = List.filled_by(work.tray.lanes.size, lane => saved_lane(work, lane))
+  log = work.log.intervals.map(each => SavedInterval {
+    top_mm: each.span.top,
+    bottom_mm: each.span.bottom,
+    rock: each.rock,
+  })
+
+  json.pretty(json.encode(SavedTray { markers_mm: work.tray.markers, lanes, log })) + "\n"
+}
+
+fn saved_lane(work: Restoration, lane: Size) -> SavedLane {
+  slots = work.slots(lane)
+  blocks = slots
+    .chunks_by(slot => slot.place.block)
+    .map(block => SavedBlock { pieces: block.map(saved_piece) })
+  missing_mm: Int? = if lane < work.tray.loose_lane() { work.tray.missing(lane) } else { none }
+  SavedLane { missing_mm, blocks }
+}
+
+fn saved_piece(slot: Slot) -> SavedPiece {
+  SavedPiece {
+    number: slot.piece.number,
+    length_mm: slot.piece.shape.length,
+    a: slot.piece.shape.a,
+    b: slot.piece.shape.b,
+    is_flipped: slot.piece.is_flipped,
+    shallowest_top_mm: slot.range?.top,
+    deepest_bottom_mm: slot.range?.bottom,
+  }
+}
+
+pub fn decode(contents: [u8]) -> Restoration {
+  saved = json.decode_saved<SavedTray>(contents) catch e { fail Damaged { reason: "{e}" } }
+  lanes = saved.lanes.map(lane => lane.blocks.map(block => Block {
+    pieces: block.pieces.map(restored_piece),
+  }))
+
+  tray = Tray.restore(saved.markers_mm, lanes) else fail Damaged {
+    reason: "its markers don't match its lanes, a run is overfull, or a piece's number is repeated",
+  }
+
+  intervals = saved.log.map(each => Interval {
+    span: Span { top: each.top_mm, bottom: each.bottom_mm },
+    rock: each.rock,
+  })
+
+  log = RockLog.restore(intervals)
+    else fail Damaged { reason: "its log overlaps or is out of order" }
+  Restoration { tray, log }
+}
+
+fn restored_piece(saved: SavedPiece) -> Piece {
+  shape = Shape { length: saved.length_mm, a: saved.a, b: saved.b }
+  Piece { number: saved.number, shape, is_flipped: saved.is_flipped }
+}

@@ -1,0 +1,40 @@
+import ./samples { worked_example }
+import ./tray { Place }
+
+test "order, direction, fits, markers and the log all come back" {
+  var work = worked_example()
+  work.tray.confirm_fit(Place { lane: 0, block: 0 })
+  work.tray.flip(Place { lane: 0, block: 0 })
+  expect decode(encode(work)) == work
+  expect decode(encode(Restoration {})) == Restoration {}
+}
+
+test "the file has each run's missing length, and every piece's range" {
+  saved = json.decode<SavedTray>(encode(worked_example()))
+  expect saved.lanes.map(lane => lane.missing_mm) == [100, 400, none]
+  pieces = saved.lanes.flat_map(lane => lane.blocks.flat_map(block => block.pieces))
+  expect pieces.map(piece => (piece.number, piece.shallowest_top_mm, piece.deepest_bottom_mm)) == [
+    (1, 10_000, 10_300),
+    (2, 10_200, 10_600),
+    (3, 10_500, 11_000),
+    (4, 11_000, 12_000),
+    (5, 10_000, 12_000),
+  ]
+}
+
+test "a file that breaks a rule is refused" {
+  (good, bad) = each(
+    (`"length_mm": 200`, `"length_mm": 301`),
+    (`"length_mm": 200`, `"length_mm": 0`),
+    (`"number": 2`, `"number": 5`),
+    (`"angle": 90`, `"angle": 91`),
+    (`"markers_mm": [`, `"markers_mm": [0,`),
+    ("11000,", "12000,"),
+    (`"bottom_mm": 10400`, `"bottom_mm": 10401`),
+    (`"bottom_mm": 10400`, `"bottom_mm": 10000`),
+    (`"log"`, `"notes": 1, "log"`),
+  )
+  contents = encode(worked_example())
+  expect contents.contains(good)
+  expect decode(contents.replace(good, bad)) fails Damaged { .. }
+}
