@@ -1,28 +1,45 @@
-// coretray
+// coretray FILE
 //
-// Helps a curator put a spilled tray of drill core back in order.
+// Helps a curator put a spilled tray of drill core back in order. The work is saved in FILE as it
+// changes, and if FILE is already there, it carries on from it.
 import cli
 import io
 import screen_io { ScreenIo }
 import terminal
 import extra/term_ui as ui
 import ./app { App }
+import ./storage { Storage }
+import ./tray_file
 import ./view
 
-// Restores the order of a spilled tray of drill core.
-data Options is cli.Cli {}
+// Restores the order of a spilled tray of drill core, and saves it in FILE.
+data Options { file: cli.File }
+
+Options is cli.Cli { file as "FILE" }
 
 // How long the program has to finish after a signal such as SIGTERM.
 const time_to_stop = 5s
+const save_interval = 250ms
 
 // No key uses Alt, so a key that's typed right after Esc counts as itself.
 const screen_options = ui.Options { uses_alt: false, uses_mouse: false }
 
+type State { app: App, storage: Storage }
+
+// A save that fails is shown, and tried again for as long as there's something to save.
+fn autosave(path: Path, edit state: State) {
+  if not state.storage.holds(state.app.work) and ui.every("save", save_interval) {
+    state.app.save_problem = none
+    state.storage.save(path, state.app.work) catch e { state.app.save_problem = "{e}" }
+  }
+}
+
 // Takes over the terminal, runs the view until it ends, and then puts the terminal back.
-fn run_on_screen(edit app: App) -> ui.Ending {
+fn run_on_screen(path: Path, edit state: State) -> ui.Ending {
   (ending, received) = terminal.full_screen(time_to_stop, screen => with ScreenIo = screen.io() {
-    ui.run(edit app, screen_options, (edit draft, edit provider) => with ui.View = edit provider {
-      view.show(edit draft)
+    ui.run(edit state, screen_options, (edit draft, edit provider) => with ui.View = edit provider {
+      view.show(edit draft.app)
+      autosave(path, edit draft)
     })
   })
 
@@ -32,15 +49,27 @@ fn run_on_screen(edit app: App) -> ui.Ending {
 }
 
 fn main() -> u8 {
-  _ = cli.read<Options>("coretray") catch e { return cli.report(e) }
-  var app = App {}
-  ending = run_on_screen(edit app) catch e {
-    return io.report(1, "coretray: can't use the terminal: {e}")
+  options = cli.read<Options>("coretray") catch e { return cli.report(e) }
+  path = options.file.path()
+  (work, opened) = storage.open(path) catch e {
+    return io.report(1, "coretray: can't open the tray: {e}")
   }
 
-  // Save the user's work however it ended, but act on what they chose only after a quit.
+  var state = State { app: App { work }, storage: opened }
+  ending: ui.Ending? = run_on_screen(path, edit state) catch e {
+    Log.line("coretray: can't use the terminal: {e}")
+    none
+  }
+
+  // The work is saved however the screen ended, even if a signal has canceled this task.
+  as_cleanup(() => state.storage.save(path, state.app.work)) catch e {
+    Console.print(tray_file.encode(state.app.work))
+    return io.report(1, "coretray: can't save the tray, so it's printed above: {e}")
+  }
+
   match ending {
-    :quit => 0
-    :interrupted => 130  // as a shell reports Ctrl-C
+    some(:quit) => 0
+    some(:interrupted) => 130  // as a shell reports Ctrl-C
+    none => 1
   }
 }

@@ -1,34 +1,60 @@
 // These tests run the real main on a fake terminal. Time is simulated, so waiting takes no time.
 import sockets { FakeSignals }
-import system { FakeEnv, FakeLog, FakeStdin, FakeStdout }
+import system { FakeDisk, FakeEnv, FakeLog, FakeStdin, FakeStdout }
 import unix { FakeTerminal }
+import ./samples { layout }
 
-with Env = FakeEnv.new(),
+with Env = FakeEnv { vars: Map(), arguments: ["tray.json"] },
+  Fs, Disk, FileInfo, FileControl = FakeDisk.new(),
   Log = FakeLog.new(),
   Signals = FakeSignals.new(),
   Stdin = FakeStdin { input: [], stays_open: true },
   Stdout, Console = FakeStdout.new(),
   Terminal = FakeTerminal.new()
 
-test "q quits, and the terminal is put back" {
-  // If the q were lost, the program would rightly keep running.
-  run_as_written()
-  Stdin.after(2s, "q")
+const add_piece = "a215\rshale\r35\r\r90\r\x1b"
+
+fn saved_layout() -> Text { layout(storage.open("tray.json").0.tray) }
+
+test "the work is saved, and the next run carries on from it" {
+  run_as_written()  // If the q were lost, the program would rightly keep running.
+  Stdin.after(1s, "{add_piece}q")
   expect main() == 0 and Terminal.mode is :normal
-  expect Stdout.out.contains("Loose")
+  expect saved_layout() == "1"
+
+  Stdin.after(1s, "{add_piece}q")
+  expect main() == 0 and saved_layout() == "1 2"
 }
 
-test "Ctrl-C isn't a success" {
+test "Ctrl-C saves, but isn't a success" {
   run_as_written()
-  Stdin.after(1s, "\x03")
-  expect main() == 130
+  Stdin.after(1s, "{add_piece}\x03")
+  expect main() == 130 and saved_layout() == "1"
 }
 
-test "the terminal is put back after SIGTERM" {
-  run_as_written()  // If the signal were lost, the program would rightly keep running.
-  Signals.after(1s, :term)
+test "SIGTERM saves the last change, and puts the terminal back" {
+  run_as_written()
+  Stdin.after(1s, add_piece)
+  Signals.after(1010ms, :term)
   _ = main()
   expect Terminal.mode is :normal and Signals.exit_signal == :term
+  expect saved_layout() == "1"
+}
+
+test "work that can't be saved is flagged, and printed at the end" {
+  run_as_written()
+  Fs.free_bytes = 0
+  Stdin.after(1s, add_piece)
+  Stdin.after(2s, "q")
+  expect main() == 1
+  expect Stdout.out.contains("NOT SAVED") and Stdout.out.contains(`"length_mm": 215`)
+}
+
+test "a file that isn't a tray is left alone" {
+  run_as_written()
+  Fs.files["tray.json"] = copy "shopping list".bytes
+  expect main() == 1 and Fs.files["tray.json"] == "shopping list"
+  expect Log.lines.any(line => line.contains("can't open the tray"))
 }
 
 test "it says so if there's no terminal" {

@@ -30,6 +30,10 @@ data SavedInterval { top_mm: Depth, bottom_mm: Depth, rock: Rock }
 
 pub data Damaged { reason: LogLine }
 
+Damaged is Shown {
+  fn text(self) -> LogLine { @reason }
+}
+
 pub fn encode(work: Restoration) -> Text {
   lanes = List.filled_by(work.tray.lanes.size, lane => saved_lane(work, lane))
   log = work.log.intervals.map(each => SavedInterval {

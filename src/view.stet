@@ -7,7 +7,7 @@ import ./measure { length_text }
 
 pub fn show(edit app: App) {
   ui.panel("Loose", height: :fill, () => {
-    for piece in app.tray.pieces() {
+    for piece in app.work.tray.pieces() {
       (top, bottom) = (piece.top(), piece.bottom())
       ends = "{top.rock} {top.angle}° to {bottom.rock} {bottom.angle}°"
       ui.label("{piece.number}: {length_text(piece.shape.length)}, {ends}")
@@ -16,6 +16,10 @@ pub fn show(edit app: App) {
 
   if ui.is_pressed(:char('a'), help: "add pieces") { app.form = form.new_piece() }
   if ui.is_pressed(:char('q'), help: "quit") { ui.quit() }
+  if app.save_problem is some(problem) {
+    ui.label("NOT SAVED: {problem}", style: Style { color: :red, bold: true })
+  }
+
   ui.key_help()
   form_dialog(edit app)
 }
