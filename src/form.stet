@@ -1,8 +1,8 @@
 // The forms that the curator fills in, and how their text is read.
-import ./measure { Angle }
+import ./measure { Angle, Depth, meters_text }
 import ./piece { End, Shape, parse_rock }
 
-pub type Purpose = add_piece
+pub type Purpose = add_piece | add_marker | remove_marker
 
 pub data Field { label: Text, hint: Text, value: Text = "" }
 
@@ -22,6 +22,26 @@ pub fn new_piece() -> Form {
   ]
 
   Form { purpose: :add_piece, title: "Add a piece", fields }
+}
+
+pub fn new_marker() -> Form {
+  field = Field { label: "Depth", hint: "meters, such as 120.5" }
+  Form { purpose: :add_marker, title: "Add a depth marker", fields: [field] }
+}
+
+pub fn marker_removal(likely: Depth?) -> Form {
+  field = Field {
+    label: "Depth",
+    hint: "meters",
+    value: likely.map(depth => meters_text(depth)) else "",
+  }
+
+  Form { purpose: :remove_marker, title: "Remove a depth marker", fields: [field] }
+}
+
+pub fn Form.depth(self, field: Size) -> Depth {
+  measure.parse_depth(@fields[field].value)
+    else fail Mistake { field, message: "Give a depth in meters, from 0 to 99999.999." }
 }
 
 pub fn Form.shape(self) -> Shape {

@@ -23,6 +23,8 @@ pub fn parse_angle(text: Str) -> Angle? { Angle.of(try text.trim().to_int()) }
 
 pub fn meters_text(millimeters: Int) -> Text { Meters.units(millimeters).text() }
 
+pub fn span_text(top: Int, bottom: Int) -> Text { "{meters_text(top)}–{meters_text(bottom)} m" }
+
 pub fn length_text(millimeters: Int) -> Text { "{millimeters.with_commas()} mm" }
 
 expect parse_depth("120.5") == 120_500 and parse_depth(" 0 ") == 0

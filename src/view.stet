@@ -1,27 +1,74 @@
 // What the screen shows, and what each key does.
 import extra/term_ui as ui
-import extra/tui { Style }
-import ./app { App }
+import extra/tui { Key, Run, Style }
+import ./app { App, Command }
 import ./form
+import ./lanes
 import ./measure { length_text }
+import ./palette { Palette }
+
+const bindings: List<(Key, Command)> = [
+  (:left, :step(:left)),
+  (:right, :step(:right)),
+  (:up, :step(:up)),
+  (:down, :step(:down)),
+  (:char('a'), :add_pieces),
+  (:char('m'), :add_marker),
+  (:char('M'), :remove_marker),
+]
 
 pub fn show(edit app: App) {
-  ui.panel("Loose", height: :fill, () => {
-    for piece in app.work.tray.pieces() {
-      (top, bottom) = (piece.top(), piece.bottom())
-      ends = "{top.rock} {top.angle}° to {bottom.rock} {bottom.angle}°"
-      ui.label("{piece.number}: {length_text(piece.shape.length)}, {ends}")
-    }
-  })
+  palette = Palette(app.work)
+  title_bar(app)
+  ui.canvas((edit frame) => lanes.draw(edit frame, app, palette))
+  ui.styled_text(palette.legend(), wraps: false)
+  status_line(app)
+  key_line([("←↑↓→", "select"), ("a", "add pieces"), ("m", "marker"), ("q", "quit")])
 
-  if ui.is_pressed(:char('a'), help: "add pieces") { app.form = form.new_piece() }
-  if ui.is_pressed(:char('q'), help: "quit") { ui.quit() }
+  for (key, command) in bindings {
+    if ui.is_pressed(key) { app.perform(command) }
+  }
+
+  if ui.is_pressed(:char('q')) { ui.quit() }
+  form_dialog(edit app)
+}
+
+fn title_bar(app: App) {
+  var missing = 0
+  for run in 0..app.work.tray.loose_lane() { missing += app.work.tray.missing(run) }
+
+  ui.row(style: Style { reverse: true, bold: true }, () => {
+    ui.label(" The Dropped Core Tray", width: :fill)
+    if app.work.tray.loose_lane() > 0 { ui.label("{length_text(missing)} missing from the runs ") }
+  })
+}
+
+fn status_line(app: App) {
   if app.save_problem is some(problem) {
     ui.label("NOT SAVED: {problem}", style: Style { color: :red, bold: true })
   }
 
-  ui.key_help()
-  form_dialog(edit app)
+  ui.label(if app.notice.is_empty() { hint(app) } else { app.notice }, style: Style {
+    color: :yellow,
+  })
+}
+
+fn hint(app: App) -> Text {
+  if app.work.tray.markers.size < 2 {
+    "Press m to enter the depths of the tray's two ends, and any markers between."
+  } else if app.work.tray.lanes.all(blocks => blocks.is_empty()) {
+    "Press a to enter the pieces."
+  } else {
+    ""
+  }
+}
+
+fn key_line(keys: [(Str, Str)]) {
+  runs = keys.flat_map(((key, meaning)) => [
+    Run { text: key, style: Style { bold: true } },
+    Run { text: " {meaning}  ", style: Style { dim: true } },
+  ])
+  ui.styled_text(runs, wraps: false)
 }
 
 // Enter goes to the next field, and submits the form from the last.

@@ -1,6 +1,13 @@
 // A Session runs the view with no terminal.
 
+import ./samples { layout, tray_of, worked_example }
+import ./restoration { Restoration }
+
 const escape = "\x1b"
+const up = "\x1b[A"
+const down = "\x1b[B"
+const right = "\x1b[C"
+const left = "\x1b[D"
 
 // Types the keys, and returns the text on the screen.
 fn press(edit app: App, keys: Str, size: (Int, Int) = (80, 24)) -> Text {
@@ -32,4 +39,43 @@ test "Esc closes a form and adds nothing" {
   var app = App {}
   expect not press(edit app, "a215\r{escape}").contains("Add a piece")
   expect app.work.tray.pieces().is_empty()
+}
+
+test "markers make runs, and an empty run is all missing" {
+  var app = App {}
+  expect press(edit app, "").contains("Press m")
+  expect press(edit app, "m120\r121.5\r120\r").contains("already a marker")
+  screen = press(edit app, escape)
+  expect screen.contains("Run 1  120.000–121.500 m  1,500 mm missing")
+  expect screen.contains("··· 1,500 mm missing ···")
+}
+
+test "removing a marker says which pieces it displaced, and the cursor goes with them" {
+  var app = App { work: worked_example() }
+  expect press(edit app, "{right}M\r").contains("3 pieces went loose")
+  expect layout(app.work.tray) == "4 | 5 1 2 3" and app.selected()?.piece.number == 2
+}
+
+test "a single missing millimeter is drawn, and a full run has none" {
+  var app = App { work: Restoration { tray: tray_of([0, 9000], [[8999]]) } }
+  screen = press(edit app, "")
+  expect screen.contains("m  1 mm missing") and screen.contains("·missing·┃")
+
+  app = App { work: Restoration { tray: tray_of([0, 9000], [[9000]]) } }
+  expect press(edit app, "").contains("complete") and not press(edit app, "").contains("·")
+}
+
+test "the cursor stops at the edges" {
+  var app = App { work: worked_example() }
+  _ = press(edit app, "{up}{left}{right.repeat(5)}")
+  expect app.selected()?.piece.number == 3
+  _ = press(edit app, down.repeat(5))
+  expect app.selected()?.piece.number == 5
+}
+
+test "a long lane wraps, and scrolls to keep the cursor in view" {
+  var app = App { work: Restoration { tray: tray_of([], [List.filled(150, 100)]) } }
+  expect not press(edit app, "").contains("150→")
+  screen = press(edit app, right.repeat(149))
+  expect screen.contains("150→") and screen.contains("▲")
 }

@@ -30,7 +30,7 @@ fn main() {
   var screen = tui.Pane.new(80, 24, 0)
   wait_for(terminal, edit screen, "Loose")
   terminal.add("a215\rshale\r35\r\r90\r\x1b".bytes)
-  wait_for(terminal, edit screen, "215 mm")
+  wait_for(terminal, edit screen, "1 piece, 215 mm")
   terminal.add("q".bytes)
 
   // Read to the end, since it can't end while the terminal's buffer is full.
