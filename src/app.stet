@@ -4,14 +4,20 @@ import ./form { Form, Mistake }
 import ./measure { length_text }
 import ./piece { Number }
 import ./restoration { Restoration, Slot }
-import ./tray { Refusal }
+import ./tray { Place, Refusal }
 
 // `slot` counts pieces from the top of the lane. It's 0 in an empty lane.
 pub data Cursor { lane: Size = 0, slot: Size = 0 }
 
+pub data Version { work: Frozen<Restoration>, cursor: Cursor }
+
 pub data App {
   work: Restoration = Restoration {},
   cursor: Cursor = Cursor {},
+  // While she holds the selected block, a step moves that and not just the cursor.
+  is_holding: Bool = false,
+  past: List<Version> = [],
+  undone: List<Version> = [],
   form: Form? = none,
   // What came of the last command.
   notice: Text = "",
@@ -20,14 +26,47 @@ pub data App {
 
 pub type Direction = left | right | up | down
 
-pub type Command = step(Direction) | add_pieces | add_marker | remove_marker
+pub type Command =
+  | step(Direction)
+  | toggle_hold
+  | put_down
+  | send_to_run(Size)
+  | set_loose
+  | flip
+  | toggle_fit
+  | undo
+  | redo
+  | add_pieces
+  | add_marker
+  | remove_marker
 
 pub fn App.selected(self) -> Slot? { @work.slots(@cursor.lane).get(@cursor.slot) }
 
 pub fn App.perform(edit self, command: Command) {
   @notice.clear()
+  @dispatch(command) catch refusal { @notice = explain(refusal) }
+  if @form is not none or @selected() is none { @is_holding = false }
+}
+
+fn App.dispatch(edit self, command: Command) {
   match command {
-    :step(direction) => @step(direction)
+    :step(direction) => if @is_holding { @carry(direction) } else { @step(direction) }
+    :toggle_hold => @is_holding = not @is_holding
+    :put_down => @is_holding = false
+    :send_to_run(run) => @send_to_run(run)
+    :set_loose => @send(@work.tray.loose_lane())
+    :flip => if @selected() is some(slot) { @change((edit work) => work.tray.flip(slot.place)) }
+    :toggle_fit => @toggle_fit()
+    :undo => if @past.pop() is some(version) {
+      @undone.push(@go_to(version))
+    } else {
+      @notice = "There's nothing to undo."
+    }
+    :redo => if @undone.pop() is some(version) {
+      @past.push(@go_to(version))
+    } else {
+      @notice = "There's nothing to redo."
+    }
     :add_pieces => @form = form.new_piece()
     :add_marker => @form = form.new_marker()
     :remove_marker => @form = form.marker_removal(@work.tray.markers.get(@cursor.lane))
@@ -62,10 +101,78 @@ fn App.select(edit self, number: Number) -> Bool {
   false
 }
 
+fn App.carry(edit self, direction: Direction) {
+  from = (@selected() else return).place
+  match direction {
+    :left => if from.block > 0 { @move(from, Place { ..from, block: from.block - 1 }) }
+    :right => if from.block + 1 < @work.tray.lanes[from.lane].size {
+      @move(from, Place { ..from, block: from.block + 1 })
+    }
+    :up => @carry_across(from, -1)
+    :down => @carry_across(from, 1)
+  }
+}
+
+// Takes a block to the next lane in this direction that has room for it.
+fn App.carry_across(edit self, from: Place, step: Int) {
+  var lane = from.lane + step
+  while 0 <= lane < @work.tray.lanes.size {
+    @send(lane) catch :too_long(excess) {
+      if @notice.is_empty() {
+        @notice = "That would overfill run {lane + 1} by {length_text(excess)}."
+      }
+
+      lane += step
+      continue
+    }
+
+    return
+  }
+}
+
+fn App.send_to_run(edit self, run: Size) {
+  if run < @work.tray.loose_lane() { @send(run) } else { @notice = "There's no run {run + 1}." }
+}
+
+// Puts the selected block at the end of another lane.
+fn App.send(edit self, lane: Size) {
+  from = (@selected() else return).place
+  if lane != from.lane {
+    @move(from, Place { lane, block: @work.tray.lanes[lane].size })
+  }
+}
+
+fn App.move(edit self, from: Place, to: Place) { @change((edit work) => work.tray.move(from, to)) }
+
+// Confirms or releases the fit between the selected piece and the next one.
+fn App.toggle_fit(edit self) {
+  slot = @selected() else return
+  if slot.fits_next {
+    @change((edit work) => work.tray.release_fit(slot.place, slot.index + 1))
+    @notice = "Released the fit."
+  } else if slot.place.block + 1 < @work.tray.lanes[slot.place.lane].size {
+    @change((edit work) => work.tray.confirm_fit(slot.place))
+    @notice = "Confirmed the fit. These pieces now move and flip as one."
+  } else {
+    @notice = "No piece follows this one in its lane."
+  }
+}
+
+fn App.version(self) -> Version { Version { work: Frozen.of(@work), cursor: @cursor } }
+
+// Returns the version that it leaves.
+fn App.go_to(edit self, version: Version) -> Version {
+  left = @version()
+  (@work, @cursor, @is_holding) = (version.work.value, version.cursor, false)
+  left
+}
+
 // Every change to the work goes through here. The cursor stays on its piece, wherever that ends up.
 fn App.change(edit self, apply: fn(edit Restoration) fails Refusal) {
-  selected = @selected()
+  (before, selected) = (@version(), @selected())
   apply(edit @work)
+  @past.push(before)
+  @undone.clear()
   if not (selected is some(slot) and @select(slot.piece.number)) {
     @put_cursor(@cursor.lane, @cursor.slot)
   }

@@ -1,5 +1,5 @@
 // Draws the tray's lanes. Depth increases from left to right, and then from row to row.
-import extra/tui { Frame, Run, Style }
+import extra/tui { Color, Frame, Run, Style }
 import ./app { App }
 import ./grooves { Groove, Item }
 import ./measure { Angle, length_text, span_text }
@@ -165,7 +165,8 @@ fn selection_style(app: App, lane: Lane, slot: Slot) -> Style {
   selected = lane.slots[app.cursor.slot]
   if slot.place != selected.place { return muted }
 
-  Style { color: :cyan, bold: true, reverse: slot.index == selected.index }
+  color: Color = if app.is_holding { :magenta } else { :cyan }
+  Style { color, bold: true, reverse: app.is_holding or slot.index == selected.index }
 }
 
 fn draw_missing(edit frame: Frame, missing: Size, column: Int, row: Int, width: Size) {

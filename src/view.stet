@@ -12,6 +12,13 @@ const bindings: List<(Key, Command)> = [
   (:right, :step(:right)),
   (:up, :step(:up)),
   (:down, :step(:down)),
+  (:char(' '), :toggle_hold),
+  (:escape, :put_down),
+  (:char('0'), :set_loose),
+  (:char('f'), :flip),
+  (:char('c'), :toggle_fit),
+  (:char('u'), :undo),
+  (:char('r'), :redo),
   (:char('a'), :add_pieces),
   (:char('m'), :add_marker),
   (:char('M'), :remove_marker),
@@ -23,10 +30,22 @@ pub fn show(edit app: App) {
   ui.canvas((edit frame) => lanes.draw(edit frame, app, palette))
   ui.styled_text(palette.legend(), wraps: false)
   status_line(app)
-  key_line([("←↑↓→", "select"), ("a", "add pieces"), ("m", "marker"), ("q", "quit")])
+  key_line([
+    ("←↑↓→", "select"),
+    ("Space", "hold"),
+    ("1-9", "to run"),
+    ("0", "loose"),
+    ("f", "flip"),
+    ("c", "confirm fit"),
+  ])
+  key_line([("a", "add pieces"), ("m", "marker"), ("u", "undo"), ("q", "quit")])
 
   for (key, command) in bindings {
     if ui.is_pressed(key) { app.perform(command) }
+  }
+
+  for run, digit in "123456789".char_list() {
+    if ui.is_pressed(:char(digit)) { app.perform(:send_to_run(run)) }
   }
 
   if ui.is_pressed(:char('q')) { ui.quit() }
@@ -54,7 +73,9 @@ fn status_line(app: App) {
 }
 
 fn hint(app: App) -> Text {
-  if app.work.tray.markers.size < 2 {
+  if app.is_holding {
+    "Holding. The arrows move it, and Space puts it down."
+  } else if app.work.tray.markers.size < 2 {
     "Press m to enter the depths of the tray's two ends, and any markers between."
   } else if app.work.tray.lanes.all(blocks => blocks.is_empty()) {
     "Press a to enter the pieces."

@@ -79,3 +79,51 @@ test "a long lane wraps, and scrolls to keep the cursor in view" {
   screen = press(edit app, right.repeat(149))
   expect screen.contains("150→") and screen.contains("▲")
 }
+
+test "a held piece moves with the arrows, until it's put down" {
+  var app = App { work: worked_example() }
+  expect press(edit app, " {right.repeat(3)}").contains("Holding")
+  expect layout(app.work.tray) == "2 3 1 | 4 | 5"
+  _ = press(edit app, "{down}{left}{each(" ", escape)}{right}")
+  expect layout(app.work.tray) == "2 3 | 1 4 | 5" and app.selected()?.piece.number == 4
+}
+
+test "a held piece passes over a run that has no room, and says so" {
+  var app = App { work: Restoration { tray: tray_of([0, 500, 600], [[], [], [200]]) } }
+  expect press(edit app, "{down}{down} {up}").contains("overfill run 2 by 100 mm")
+  expect layout(app.work.tray) == "1 | |"
+}
+
+test "a digit sends a piece to that run, if it fits" {
+  var app = App { work: worked_example() }
+  expect press(edit app, "{down}{down}1").contains("overfill the run by 150 mm")
+  expect press(edit app, "3").contains("no run 3") and app.work == worked_example()
+  expect press(edit app, "2").contains("150 mm missing")
+  _ = press(edit app, "{left}0")
+  expect layout(app.work.tray) == "1 2 3 | 5 | 4"
+}
+
+test "confirmed pieces move and flip as one, whichever is selected" {
+  var app = App { work: worked_example() }
+  expect press(edit app, "c{right}f").contains("═")
+  expect layout(app.work.tray) == "2'=1' 3 | 4 | 5"
+  _ = press(edit app, " {right} ")
+  expect layout(app.work.tray) == "3 2'=1' | 4 | 5"
+  _ = press(edit app, "c0")
+  expect layout(app.work.tray) == "3 1' | 4 | 5 2'"
+}
+
+test "a fit can't be confirmed across a marker" {
+  var app = App { work: worked_example() }
+  expect press(edit app, "{right}{right}c").contains("No piece follows")
+  expect app.work == worked_example()
+}
+
+test "undo and redo step through the changes, and a refusal isn't one" {
+  var app = App { work: worked_example() }
+  _ = press(edit app, "f{down}1u")
+  expect app.work == worked_example() and press(edit app, "u").contains("nothing to undo")
+  _ = press(edit app, "r")
+  expect layout(app.work.tray) == "1' 2 3 | 4 | 5"
+  expect press(edit app, "ucr").contains("nothing to redo")
+}
