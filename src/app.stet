@@ -39,6 +39,7 @@ pub type Command =
   | add_pieces
   | add_marker
   | remove_marker
+  | record_log
 
 pub fn App.selected(self) -> Slot? { @work.slots(@cursor.lane).get(@cursor.slot) }
 
@@ -70,6 +71,10 @@ fn App.dispatch(edit self, command: Command) {
     :add_pieces => @form = form.new_piece()
     :add_marker => @form = form.new_marker()
     :remove_marker => @form = form.marker_removal(@work.tray.markers.get(@cursor.lane))
+    :record_log => {
+      logged_to = @work.log.intervals.last()?.span.bottom
+      @form = form.log_entry(logged_to else @work.tray.markers.first())
+    }
   }
 }
 
@@ -215,6 +220,13 @@ fn App.carry_out(edit self, filled: Form) -> Form? {
       depth = filled.depth(0)
       @change_markers((edit work) => work.tray.remove_marker(depth))
       none
+    }
+    :record_log => {
+      (span, rock) = filled.logged()
+      @change((edit work) => work.log.record(span, rock))
+      depths = measure.span_text(span.top, span.bottom)
+      note = if rock is some(named) { "Logged {named} at {depths}." } else { "Erased {depths}." }
+      Form { ..form.log_entry(span.bottom), note }
     }
   }
 }

@@ -1,8 +1,9 @@
 // The forms that the curator fills in, and how their text is read.
 import ./measure { Angle, Depth, meters_text }
-import ./piece { End, Shape, parse_rock }
+import ./piece { End, Rock, Shape, parse_rock }
+import ./rock_log { Span }
 
-pub type Purpose = add_piece | add_marker | remove_marker
+pub type Purpose = add_piece | add_marker | remove_marker | record_log
 
 pub data Field { label: Text, hint: Text, value: Text = "" }
 
@@ -25,18 +26,38 @@ pub fn new_piece() -> Form {
 }
 
 pub fn new_marker() -> Form {
-  field = Field { label: "Depth", hint: "meters, such as 120.5" }
-  Form { purpose: :add_marker, title: "Add a depth marker", fields: [field] }
+  Form { purpose: :add_marker, title: "Add a depth marker", fields: [depth_field("Depth", none)] }
 }
 
 pub fn marker_removal(likely: Depth?) -> Form {
-  field = Field {
-    label: "Depth",
-    hint: "meters",
-    value: likely.map(depth => meters_text(depth)) else "",
+  Form { purpose: :remove_marker, title: "Remove a marker", fields: [depth_field("Depth", likely)] }
+}
+
+pub fn log_entry(likely_top: Depth?) -> Form {
+  fields: List<Field> = [
+    depth_field("From", likely_top),
+    depth_field("To", none),
+    Field { label: "Rock", hint: "blank to erase these depths" },
+  ]
+
+  Form { purpose: :record_log, title: "Enter the original log", fields }
+}
+
+fn depth_field(label: Str, depth: Depth?) -> Field {
+  Field {
+    label,
+    hint: "meters, such as 120.5",
+    value: depth.map(known => meters_text(known)) else "",
+  }
+}
+
+pub fn Form.logged(self) -> (Span, Rock?) {
+  (top, bottom) = (@depth(0), @depth(1))
+  if bottom <= top {
+    fail Mistake { field: 1, message: "Give a depth below the first." }
   }
 
-  Form { purpose: :remove_marker, title: "Remove a depth marker", fields: [field] }
+  (Span { top, bottom }, parse_rock(@fields[2].value))
 }
 
 pub fn Form.depth(self, field: Size) -> Depth {

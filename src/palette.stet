@@ -1,5 +1,6 @@
-// How each rock is drawn. It has a pattern as well as a color, as on a geologist's log.
-import extra/tui { Run, Style }
+// How rocks and grades are drawn. Each has a pattern or a mark, so none depends on color.
+import extra/tui { Color, Run, Style }
+import ./grade { Grade }
 import ./restoration { Restoration }
 
 // The two lists differ in size, so that 56 rocks can be told apart.
@@ -25,14 +26,31 @@ fn Palette.position(self, rock: Str) -> Size {
   @rocks.get(rock) else panic("the palette has every rock in the tray and the log")
 }
 
+fn Palette.color(self, rock: Str) -> Color { :numbered(colors[@position(rock) % colors.size]) }
+
 pub fn Palette.style(self, rock: Str) -> Style {
-  Style { color: :numbered(16), background: :numbered(colors[@position(rock) % colors.size]) }
+  Style { color: :numbered(16), background: @color(rock) }
 }
 
 pub fn Palette.fill(self, rock: Str, width: Size) -> Run {
   Run { text: patterns[@position(rock) % patterns.size].repeat(width), style: @style(rock) }
 }
 
+pub fn Palette.log_mark(self, rock: Str) -> Run {
+  Run { ..@fill(rock, 1), style: Style { color: @color(rock) } }
+}
+
 pub fn Palette.legend(self) -> List<Run> {
   @rocks.keys().flat_map(rock => [@fill(rock, 2), Run { text: " {rock}  " }])
+}
+
+pub const conflict_style = Style { color: :red, bold: true }
+
+pub fn grade_mark(grade: Grade) -> Run {
+  match grade {
+    :good => Run { text: "✓", style: Style { color: :green, bold: true } }
+    :fair => Run { text: "~", style: Style { color: :cyan, bold: true } }
+    :weak => Run { text: "?", style: Style { color: :yellow, bold: true } }
+    :poor => Run { text: "✗", style: conflict_style }
+  }
 }

@@ -2,6 +2,7 @@
 import extra/term_ui as ui
 import extra/tui { Key, Run, Style }
 import ./app { App, Command }
+import ./details
 import ./form
 import ./lanes
 import ./measure { length_text }
@@ -22,6 +23,7 @@ const bindings: List<(Key, Command)> = [
   (:char('a'), :add_pieces),
   (:char('m'), :add_marker),
   (:char('M'), :remove_marker),
+  (:char('l'), :record_log),
 ]
 
 pub fn show(edit app: App) {
@@ -29,6 +31,7 @@ pub fn show(edit app: App) {
   title_bar(app)
   ui.canvas((edit frame) => lanes.draw(edit frame, app, palette))
   ui.styled_text(palette.legend(), wraps: false)
+  details.show(app)
   status_line(app)
   key_line([
     ("←↑↓→", "select"),
@@ -38,7 +41,7 @@ pub fn show(edit app: App) {
     ("f", "flip"),
     ("c", "confirm fit"),
   ])
-  key_line([("a", "add pieces"), ("m", "marker"), ("u", "undo"), ("q", "quit")])
+  key_line([("a", "add pieces"), ("m", "marker"), ("l", "log"), ("u", "undo"), ("q", "quit")])
 
   for (key, command) in bindings {
     if ui.is_pressed(key) { app.perform(command) }

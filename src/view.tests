@@ -127,3 +127,25 @@ test "undo and redo step through the changes, and a refusal isn't one" {
   expect layout(app.work.tray) == "1' 2 3 | 4 | 5"
   expect press(edit app, "ucr").contains("nothing to redo")
 }
+
+test "the log is entered one interval after another" {
+  var app = App { work: Restoration { tray: tray_of([10_000, 12_000], []) } }
+  expect press(edit app, "l\r10.4\rSandstone\r\r10.4\rshale\r").contains("below the first")
+  app.form = none
+  screen = press(edit app, "l\r12\rshale\r{escape}")
+  expect screen.contains("10.000–10.400 m sandstone  10.400–12.000 m shale")
+
+  expect press(edit app, "l\x1511\r12\r\r{escape}").contains("10.400–11.000 m shale")
+}
+
+test "the selected piece's range and joins are spelled out, and follow a flip" {
+  var app = App { work: worked_example() }
+  before = press(edit app, right)
+  expect before.contains("300 mm, end A up, within 10.200–10.600 m (100 mm of play)")
+  expect before.contains("✓ good  sandstone 42° meets 1's sandstone 40°, log agrees")
+  expect before.contains("40✓42") and before.contains("70~60") and before.contains("✓30")
+
+  after = press(edit app, "f")
+  expect after.contains("✗ poor  shale 70° meets 1's sandstone 40°, log conflicts")
+  expect after.contains("40✗70") and after.contains("/!")
+}
