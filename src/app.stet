@@ -19,6 +19,7 @@ pub data App {
   past: List<Version> = [],
   undone: List<Version> = [],
   form: Form? = none,
+  shows_help: Bool = false,
   // What came of the last command.
   notice: Text = "",
   save_problem: Text? = none,
@@ -37,6 +38,9 @@ pub type Command =
   | undo
   | redo
   | add_pieces
+  | correct_piece
+  | remove_piece
+  | find_piece
   | add_marker
   | remove_marker
   | record_log
@@ -69,6 +73,9 @@ fn App.dispatch(edit self, command: Command) {
       @notice = "There's nothing to redo."
     }
     :add_pieces => @form = form.new_piece()
+    :correct_piece => if @selected() is some(slot) { @form = form.correction(slot.piece) }
+    :remove_piece => @remove_piece()
+    :find_piece => @form = form.search()
     :add_marker => @form = form.new_marker()
     :remove_marker => @form = form.marker_removal(@work.tray.markers.get(@cursor.lane))
     :record_log => {
@@ -163,6 +170,13 @@ fn App.toggle_fit(edit self) {
   }
 }
 
+fn App.remove_piece(edit self) {
+  slot = @selected() else return
+  @change((edit work) => work.tray.remove_piece(slot.place))
+  @is_holding = false
+  @notice = "Removed piece {slot.piece.number}. Press u to bring it back."
+}
+
 fn App.version(self) -> Version { Version { work: Frozen.of(@work), cursor: @cursor } }
 
 // Returns the version that it leaves.
@@ -210,6 +224,16 @@ fn App.carry_out(edit self, filled: Form) -> Form? {
 
       // A spill has many pieces, so the form stays open for the next.
       Form { ..form.new_piece(), note: "Added piece {number}. Write that number on it." }
+    }
+    :correct_piece => {
+      shape = filled.shape()
+      slot = @selected() else panic("the cursor can't move while a form is open")
+      @change((edit work) => work.tray.correct(slot.place, slot.index, shape))
+      none
+    }
+    :find_piece => {
+      if filled.number() is some(number) and @select(number) { return none }
+      fail Mistake { field: 0, message: "No piece has that number." }
     }
     :add_marker => {
       depth = filled.depth(0)

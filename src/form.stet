@@ -1,9 +1,9 @@
 // The forms that the curator fills in, and how their text is read.
 import ./measure { Angle, Depth, meters_text }
-import ./piece { End, Rock, Shape, parse_rock }
+import ./piece { End, Number, Piece, Rock, Shape, parse_rock }
 import ./rock_log { Span }
 
-pub type Purpose = add_piece | add_marker | remove_marker | record_log
+pub type Purpose = add_piece | correct_piece | find_piece | add_marker | remove_marker | record_log
 
 pub data Field { label: Text, hint: Text, value: Text = "" }
 
@@ -23,6 +23,19 @@ pub fn new_piece() -> Form {
   ]
 
   Form { purpose: :add_piece, title: "Add a piece", fields }
+}
+
+pub fn correction(piece: Piece) -> Form {
+  (a, b) = (piece.shape.a, piece.shape.b)
+  values: List<Text> = ["{piece.shape.length}", a.rock, "{a.angle}", b.rock, "{b.angle}"]
+  var fields = new_piece().fields
+  for at, value in values { fields[at].value = value }
+  Form { purpose: :correct_piece, title: "Correct piece {piece.number}", fields }
+}
+
+pub fn search() -> Form {
+  field = Field { label: "Number", hint: "as written on the piece" }
+  Form { purpose: :find_piece, title: "Go to a piece", fields: [field] }
 }
 
 pub fn new_marker() -> Form {
@@ -50,6 +63,8 @@ fn depth_field(label: Str, depth: Depth?) -> Field {
     value: depth.map(known => meters_text(known)) else "",
   }
 }
+
+pub fn Form.number(self) -> Number? { Number.of(try @fields[0].value.trim().to_int()) }
 
 pub fn Form.logged(self) -> (Span, Rock?) {
   (top, bottom) = (@depth(0), @depth(1))

@@ -21,10 +21,32 @@ const bindings: List<(Key, Command)> = [
   (:char('u'), :undo),
   (:char('r'), :redo),
   (:char('a'), :add_pieces),
+  (:char('e'), :correct_piece),
+  (:char('x'), :remove_piece),
+  (:char('g'), :find_piece),
   (:char('m'), :add_marker),
   (:char('M'), :remove_marker),
   (:char('l'), :record_log),
 ]
+
+const help = """
+  ←↑↓→   select a piece               a  add pieces
+  Space  hold it, for arrows to move  e  edit the piece
+  1-9    send it to that run          x  remove the piece
+  0      set it loose                 g  go to a piece's number
+  f      flip it                      m  add depth markers
+  c      confirm its fit with the     M  remove a marker
+         next piece, or release it    l  enter the original log
+  u, r   undo, redo                   q  quit; saving is automatic
+
+  Depth increases to the right. Under each piece are its break
+  angles, and its arrow points from end A to end B.
+
+  ✓ good  ~ fair  ? weak  ✗ poor   how well two ends join
+  ═ a confirmed fit    ┃ a marker    ! the log has another rock
+
+  Missing length is drawn last, but could be anywhere in its run.
+  """
 
 pub fn show(edit app: App) {
   palette = Palette(app.work)
@@ -41,7 +63,16 @@ pub fn show(edit app: App) {
     ("f", "flip"),
     ("c", "confirm fit"),
   ])
-  key_line([("a", "add pieces"), ("m", "marker"), ("l", "log"), ("u", "undo"), ("q", "quit")])
+  key_line([
+    ("a", "add pieces"),
+    ("e", "edit"),
+    ("g", "go to"),
+    ("m", "marker"),
+    ("l", "log"),
+    ("u", "undo"),
+    ("?", "help"),
+    ("q", "quit"),
+  ])
 
   for (key, command) in bindings {
     if ui.is_pressed(key) { app.perform(command) }
@@ -52,6 +83,8 @@ pub fn show(edit app: App) {
   }
 
   if ui.is_pressed(:char('q')) { ui.quit() }
+  if ui.is_pressed(:char('?')) { app.shows_help = true }
+  if app.shows_help { help_dialog(edit app) }
   form_dialog(edit app)
 }
 
@@ -93,6 +126,13 @@ fn key_line(keys: [(Str, Str)]) {
     Run { text: " {meaning}  ", style: Style { dim: true } },
   ])
   ui.styled_text(runs, wraps: false)
+}
+
+fn help_dialog(edit app: App) {
+  ui.dialog("help", "Help (Esc closes)", width: :fixed(72), () => {
+    for line in help.lines() { ui.label(line) }
+    if ui.is_pressed(:escape) or ui.is_pressed(:char('?')) { app.shows_help = false }
+  })
 }
 
 // Enter goes to the next field, and submits the form from the last.

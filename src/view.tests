@@ -149,3 +149,37 @@ test "the selected piece's range and joins are spelled out, and follow a flip" {
   expect after.contains("✗ poor  shale 70° meets 1's sandstone 40°, log conflicts")
   expect after.contains("40✗70") and after.contains("/!")
 }
+
+test "a flipped piece is corrected by its ends' names, and stays where it is" {
+  var app = App { work: worked_example() }
+  _ = press(edit app, "{right}fe\r\r\x1545\r\r\r")
+  piece = app.selected()?.piece else panic("one is selected")
+  expect piece.bottom().angle == 45 and piece.top().rock == "shale"
+  expect layout(app.work.tray) == "1 2' 3 | 4 | 5"
+}
+
+test "a correction that would overfill the run is refused" {
+  var app = App { work: worked_example() }
+  expect press(edit app, "e\x15301\r\r\r\r\r").contains("overfill the run by 1 mm")
+  expect app.work == worked_example()
+}
+
+test "a piece is removed, unless it has a confirmed fit" {
+  var app = App { work: worked_example() }
+  expect press(edit app, "cx").contains("Release this piece's fits")
+  expect press(edit app, "c x").contains("Removed piece 1") and not app.is_holding
+  expect layout(app.work.tray) == "2 3 | 4 | 5"
+}
+
+test "g finds a piece by its number" {
+  var app = App { work: worked_example() }
+  expect press(edit app, "g4\r").contains("Piece 4")
+  expect press(edit app, "g{each("6", "0", "x")}\r").contains("No piece has that number")
+}
+
+test "the help fits on the screen, and takes the keys until it's closed" {
+  var app = App { work: worked_example() }
+  screen = press(edit app, "?f")
+  expect help.lines().all(line => screen.contains(line)) and app.work == worked_example()
+  expect not press(edit app, escape).contains("Help")
+}
