@@ -1,7 +1,9 @@
 // A Session runs the view with no terminal.
 
 import ./samples { layout, tray_of, worked_example }
+import ./piece { Piece }
 import ./restoration { Restoration }
+import ./tray_file
 
 const escape = "\x1b"
 const up = "\x1b[A"
@@ -182,4 +184,93 @@ test "the help fits on the screen, and takes the keys until it's closed" {
   screen = press(edit app, "?f")
   expect help.lines().all(line => screen.contains(line)) and app.work == worked_example()
   expect not press(edit app, escape).contains("Help")
+}
+
+// Markers and log entries are 100 mm apart, so that they often meet each other and the pieces.
+type Decimeter = Int where 95 <= it <= 125
+type Arrow = Int where 0 <= it <= 3
+type Digit = Int where 0 <= it <= 3
+
+type Action =
+  | select(Arrow)
+  | carry(Arrow)
+  | send(Digit)
+  | flip
+  | toggle_fit
+  | add_marker(Decimeter)
+  | remove_marker(Decimeter)
+  | log(Decimeter, Decimeter)
+
+type Actions = List<Action> where it.size <= 24
+
+fn keys_for(action: Action) -> Text {
+  arrows = [up, down, left, right]
+  match action {
+    :select(arrow) => arrows[arrow]
+    :carry(arrow) => " {arrows[arrow]} "
+    :send(digit) => "{digit}"
+    :flip => "f"
+    :toggle_fit => "c"
+    :add_marker(depth) => "m{meters(depth)}\r{escape}"
+    :remove_marker(depth) => "M\x15{meters(depth)}\r{escape}"
+    :log(top, bottom) => "l\x15{meters(top)}\r{meters(bottom)}\rcoal\r{escape}"
+  }
+}
+
+fn meters(depth: Decimeter) -> Text { "{depth / 10}.{depth % 10}" }
+
+fn measurements(work: Restoration) -> List<Piece> {
+  work.tray.pieces()
+    .map(piece => Piece { ..piece, is_flipped: false })
+    .sorted_by(piece => piece.number)
+}
+
+// Each confirmed fit, as the two ends that touch, such as "1B 2A".
+fn fits(work: Restoration) -> Set<Text> {
+  var found = Set<Text>()
+  for block in work.tray.lanes.flat_map(blocks => blocks) {
+    for i in 1..block.pieces.size {
+      (upper, lower) = (block.pieces[i - 1], block.pieces[i])
+      ends: List<Text> = [
+        "{upper.number}{if upper.is_flipped { "A" } else { "B" }}",
+        "{lower.number}{if lower.is_flipped { "B" } else { "A" }}",
+      ]
+      found.add(ends.sorted().join(" "))
+    }
+  }
+
+  found
+}
+
+test "the rules hold whatever is pressed, and all of it can be undone" (actions: Actions) {
+  set_time_limit(120s)
+  var app = App { work: worked_example() }
+  for action in actions {
+    fits_before = fits(app.work)
+    _ = press(edit app, keys_for(action), size: (20, 6))
+    tray = app.work.tray
+    screen = press(edit app, "", size: (80, 10 + 4 * tray.lanes.size))
+
+    expect measurements(app.work) == measurements(worked_example())
+    if action is not :toggle_fit { expect fits(app.work) == fits_before }
+    expect tray_file.decode(tray_file.encode(app.work)) == app.work
+    for run in 0..tray.markers.size - 1 {
+      core = tray.lanes[run].sum(block => block.pieces.sum(piece => piece.shape.length))
+      missing = tray.markers[run + 1] - tray.markers[run] - core
+      heading = screen.lines().first_where(line => line.contains("─ Run {run + 1} ")) else ""
+      expect missing >= 0
+      expect heading.contains(
+        if missing > 0 { " {missing.with_commas()} mm missing" } else { "complete" }
+      )
+    }
+  }
+
+  _ = press(edit app, "u".repeat(actions.size))
+  expect app.work == worked_example()
+}
+
+test "a screen of any size can be drawn" {
+  size = (each(0, 1, 6, 20, 300), each(0, 1, 9, 12))
+  var app = App { work: worked_example() }
+  expect press(edit app, each("", "c ", "a", "?"), size).lines().size <= size.1
 }
