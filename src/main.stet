@@ -1,4 +1,4 @@
-// coretray FILE
+// coretray [--csv] FILE
 //
 // Helps a curator put a spilled tray of drill core back in order. The work is saved in FILE as it
 // changes, and if FILE is already there, it carries on from it.
@@ -8,12 +8,16 @@ import screen_io { ScreenIo }
 import terminal
 import extra/term_ui as ui
 import ./app { App }
+import ./report
 import ./storage { Storage }
 import ./tray_file
 import ./view
 
 // Restores the order of a spilled tray of drill core, and saves it in FILE.
-data Options { file: cli.File }
+data Options {
+  file: cli.File,
+  csv: Bool,  // print the saved order and depth ranges, and exit
+}
 
 Options is cli.Cli { file as "FILE" }
 
@@ -48,9 +52,7 @@ fn run_on_screen(path: Path, edit state: State) -> ui.Ending {
   ending
 }
 
-fn main() -> u8 {
-  options = cli.read<Options>("coretray") catch e { return cli.report(e) }
-  path = options.file.path()
+fn restore(path: Path) -> u8 {
   (work, opened) = storage.open(path) catch e {
     return io.report(1, "coretray: can't open the tray: {e}")
   }
@@ -72,4 +74,21 @@ fn main() -> u8 {
     some(:interrupted) => 130  // as a shell reports Ctrl-C
     none => 1
   }
+}
+
+fn print_report(path: Path) -> u8 {
+  work = tray_file.decode(io.read(path)) catch e {
+    return io.report(1, "coretray: can't open the tray: {e}")
+  }
+
+  io.write_stdout(report.to_csv(work)) catch e {
+    return io.report(1, "coretray: can't print the report: {e}")
+  }
+
+  0
+}
+
+fn main() -> u8 {
+  options = cli.read<Options>("coretray") catch e { return cli.report(e) }
+  if options.csv { print_report(options.file.path()) } else { restore(options.file.path()) }
 }

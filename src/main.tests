@@ -2,7 +2,7 @@
 import sockets { FakeSignals }
 import system { FakeDisk, FakeEnv, FakeLog, FakeStdin, FakeStdout }
 import unix { FakeTerminal }
-import ./samples { layout }
+import ./samples { layout, worked_example }
 
 with Env = FakeEnv { vars: Map(), arguments: ["tray.json"] },
   Fs, Disk, FileInfo, FileControl = FakeDisk.new(),
@@ -60,4 +60,14 @@ test "a file that isn't a tray is left alone" {
 test "it says so if there's no terminal" {
   Terminal.attached = false
   expect main() == 1 and Log.lines.any(line => line.contains("can't use the terminal"))
+}
+
+test "--csv needs no terminal, but does need the file" {
+  run_as_written()
+  Terminal.attached = false
+  Env.arguments = ["--csv", "tray.json"]
+  expect main() == 1 and Stdout.out.is_empty()
+
+  Fs.files["tray.json"] = tray_file.encode(worked_example()).into_bytes()
+  expect main() == 0 and Stdout.out.contains("\n1,2,300,10.200,10.600,A,")
 }
