@@ -1,0 +1,70 @@
+#!/usr/bin/env python3
+"""Opens a tray far larger than any real one in $PROGRAM, edits it, kills it, and reads the result."""
+import csv
+import fcntl
+import json
+import os
+import pty
+import select
+import struct
+import subprocess
+import termios
+import time
+
+PROGRAM = os.environ["PROGRAM"]
+RUNS = 300
+LAST_MARKER = 99_999_999
+markers = [LAST_MARKER - 1500 * (RUNS - i) for i in range(RUNS + 1)]
+
+
+def block(number):
+    a, b = {"rock": "shale", "angle": number % 91}, {"rock": "coal", "angle": 45}
+    return {"pieces": [{"number": number, "length_mm": 140, "a": a, "b": b, "is_flipped": False}]}
+
+
+# Each lane has ten pieces, including the loose one.
+lanes = [{"blocks": [block(10 * lane + i) for i in range(1, 11)]} for lane in range(RUNS + 1)]
+log = [{"top_mm": top, "bottom_mm": top + 1000, "rock": "shale"} for top in markers[:-1]]
+with open("tray.json", "w") as file:
+    json.dump({"markers_mm": markers, "lanes": lanes, "log": log}, file)
+
+keyboard, terminal = pty.openpty()
+fcntl.ioctl(terminal, termios.TIOCSWINSZ, struct.pack("4H", 24, 80, 0, 0))
+program = subprocess.Popen([PROGRAM, "tray.json"], stdin=terminal, stdout=terminal)
+screen = b""
+
+
+def wait_until(is_done):
+    global screen
+    deadline = time.monotonic() + 30
+    while not is_done():
+        assert time.monotonic() < deadline, screen[-2000:]
+        if select.select([keyboard], [], [], 0.1)[0]:
+            screen += os.read(keyboard, 65536)
+
+
+def saved_loose_count():
+    with open("tray.json") as file:
+        return len(json.load(file)["lanes"][-1]["blocks"])
+
+
+try:
+    wait_until(lambda: b"Run 1" in screen)
+
+    # Confirm the fit of pieces 2991 and 2992, flip them, and set piece 1 loose.
+    os.write(keyboard, b"g2991\rcfg1\r0")
+    wait_until(lambda: saved_loose_count() == 11)
+finally:
+    # It gets no chance to save on its way out.
+    program.kill()
+    program.wait()
+
+report = subprocess.run([PROGRAM, "--csv", "tray.json"], check=True, capture_output=True, text=True)
+rows = list(csv.reader(report.stdout.splitlines()))[1:]
+assert len(rows) == 10 * (RUNS + 1) + RUNS
+assert [row[:6] for row in rows if row[0] == str(RUNS)][:2] == [
+    ["300", "2992", "140", "99998.499", "99998.739", "B"],
+    ["300", "2991", "140", "99998.639", "99998.879", "B"],
+]
+assert ["1", "missing", "240"] in [row[:3] for row in rows]
+assert rows[-1][:5] == ["loose", "1", "140", "99549.999", "99999.999"]
