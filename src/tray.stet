@@ -92,6 +92,10 @@ fn Tray.check_room(self, lane: Size, added: Int) {
 
 // Adds a piece at the end of the loose lane, and returns the number to write on it.
 pub fn Tray.add_piece(edit self, take shape: Shape) -> Number {
+  spec end = Place { lane: (old @lanes).size - 1, block: (old @lanes)[(old @lanes).size - 1].size }
+  claim @lanes[end.lane][end.block].pieces == [Piece { number: result, shape }]
+  claim without(@lanes, end) == old @lanes and @markers == old @markers
+
   used = Set.of(@pieces().map(piece => piece.number))
   var number: Number = 1
   while used.has(number) { number += 1 }
@@ -172,7 +176,15 @@ spec fn is_fused(apart: [List<Block>], fused: [List<Block>], place: Place) -> Bo
 pub fn Tray.correct(edit self, place: Place, index: Size, take shape: Shape) {
   require @has(place), index < @lanes[place.lane][place.block].pieces.size
 
+  spec before = (old @lanes)[place.lane][place.block].pieces
   claim if fails { self == old self }
+  claim if shape.length <= before[index].shape.length { succeeds }
+  claim if succeeds {
+    @lanes[place.lane][place.block].pieces
+      == before.with_item_at(index, Piece { ..before[index], shape })
+  }
+
+  claim without(@lanes, place) == without(old @lanes, place) and @markers == old @markers
 
   @check_room(place.lane, shape.length - @block(place).pieces[index].shape.length)
   @lanes[place.lane][place.block].pieces[index].shape = shape
