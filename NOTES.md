@@ -6,6 +6,7 @@
 - **Can a confirmed fit span a marker?** We say no, since the pieces could then neither move nor flip
   as one. Such a join is still graded.
 - **Should the log narrow the depth ranges?** We say no. A log can be wrong, so it only grades.
+- **Are 5° and 15° the right limits for a grade?** They're our guess, and are set in src/grade.stet.
 
 ## Rules that must always hold
 1. The pieces between two markers never total more than the distance between them.
@@ -15,3 +16,24 @@
 5. Rearranging the tray never loses, copies or alters a piece.
 6. A join is never called good when its ends or the log say otherwise.
 7. What I've saved comes back as I left it, and a file that can't be read is never overwritten.
+
+## Other rules
+- A range runs from a piece's shallowest possible top to its deepest possible bottom.
+- A loose piece's range is the whole tray, less the pieces that are confirmed with it. It has none
+  while there are fewer than two markers, or if it's longer than the tray.
+- A run's missing length includes any of its pieces that are still loose.
+- Each join and each piece is compared with the log by itself, at its own best depth. So two may both
+  agree, and yet need the missing core to be in different places.
+- Any two neighbors in a lane can be confirmed, even with a poor grade, since the curator has them in
+  her hands. A piece with a confirmed fit can't be removed until that's released.
+- A held piece that's moved up or down goes to the end of the next lane that has room for it.
+- A marker that's added inside a run keeps as many pieces above it as fit, and puts the rest below.
+  If they don't fit there, the first of them goes loose, with any that are confirmed with it.
+- Removing a marker joins its two runs. If it's the first or the last, its run's pieces go loose.
+- A new log interval replaces whatever it overlaps, and one with no rock erases it.
+- Rock names are free text, and are kept in lower case.
+- A new piece gets the lowest number that isn't in use.
+- Distances are whole millimeters, and depths are from 0 to 99999.999 m.
+- Undo reaches back to when the program was started.
+- A save that fails is shown and tried again. If it still fails at the end, the tray is printed as
+  JSON, and the exit code is 1. A file that another program has changed is never overwritten.
