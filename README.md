@@ -28,7 +28,7 @@ log ≡≡≡≡≡≡≡≡≡≡≡≡≡≡≡≡≡≡≡≡+++++++++++++++�
     tmp/main tray.json
     tmp/main --csv tray.json             # prints the order and the depth ranges
 
-In the example, press `1` to send the selected piece to run 1, and `↓` `↓` to go back for another.
+In the example, press `↓` `↓` to reach the loose pieces, and `1` to send the selected one to run 1.
 
 | Key | What it does |
 |-|-|
