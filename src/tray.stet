@@ -12,6 +12,13 @@ pub type Tray {
   claim every i in 1..@markers.size { @markers[i - 1] < @markers[i] }
   // The pieces between two markers never total more than the distance between them.
   claim every i in 0..@markers.size - 1 { core_in(@lanes[i]) <= @markers[i + 1] - @markers[i] }
+  // No two pieces share a number.
+  claim every number: Number { number_count(@lanes, number) <= 1 }
+
+// How many pieces have this number.
+pub spec fn number_count(lanes: [List<Block>], number: Number) -> Int {
+  lanes.sum(blocks => blocks.sum(block => block.pieces.count(piece => piece.number == number)))
+}
 
 // The length of all the pieces in these blocks. The claims use this, and the code `total_length`.
 pub spec fn core_in(blocks: [Block]) -> Int {
@@ -38,9 +45,16 @@ pub fn Tray.restore(take markers: List<Depth>, take lanes: List<List<Block>>) ->
     if distance <= 0 or total_length(lanes[run]) > distance { return none }
   }
 
-  tray = Tray { markers, lanes }
-  numbers = tray.pieces().map(piece => piece.number)
-  if Set.of(numbers).size == numbers.size { tray } else { none }
+  numbers = numbers_in(lanes)
+  if Set.of(numbers).size == numbers.size { Tray { markers, lanes } } else { none }
+}
+
+fn numbers_in(lanes: [List<Block>]) -> List<Number> {
+  claim every number: Number {
+    result.count(each => each == number) == number_count(lanes, number)
+  }
+
+  lanes.flat_map(blocks => blocks.flat_map(block => block.pieces.map(piece => piece.number)))
 }
 
 pub fn Tray.loose_lane(self) -> Size { @lanes.size - 1 }
@@ -96,7 +110,11 @@ pub fn Tray.add_piece(edit self, take shape: Shape) -> Number {
   claim @lanes[end.lane][end.block].pieces == [Piece { number: result, shape }]
   claim without(@lanes, end) == old @lanes and @markers == old @markers
 
-  used = Set.of(@pieces().map(piece => piece.number))
+  // It's the lowest number that wasn't in use.
+  claim number_count(old @lanes, result) == 0
+  claim every lower in 1..result { number_count(old @lanes, lower) == 1 }
+
+  used = Set.of(numbers_in(@lanes))
   var number: Number = 1
   while used.has(number) { number += 1 }
 

@@ -8,6 +8,12 @@ test "a new piece is loose, and gets a number that no other has" {
   expect layout(tray) == "1 2 | 3"
 }
 
+test "a removed piece's number is used again" {
+  var tray = tray_of([0, 1000], [[100, 200, 300]])
+  tray.remove_piece(at(0, 1))
+  expect [tray.add_piece(shale(50)), tray.add_piece(shale(50))] == [2, 4]
+}
+
 test "a run can be filled exactly, but not by a millimeter more" {
   var tray = tray_of([5000, 6000], [[600], [401, 400]])
   expect tray.missing(0) == 400
