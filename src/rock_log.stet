@@ -17,6 +17,11 @@ pub fn RockLog.new() -> RockLog { RockLog {} }
 
 // Rebuilds a log that was saved. It's none if the intervals overlap or are out of order.
 pub fn RockLog.restore(take intervals: List<Interval>) -> RockLog? {
+  claim if result is some(log) { log.intervals == intervals }
+  claim every log: RockLog {
+    if log.intervals == intervals { result is not none }
+  }
+
   for i in 1..intervals.size {
     if intervals[i - 1].span.bottom > intervals[i].span.top { return none }
   }

@@ -39,6 +39,11 @@ pub fn Tray.new() -> Tray { Tray {} }
 pub fn Tray.restore(take markers: List<Depth>, take lanes: List<List<Block>>) -> Tray? {
   claim if result is some(tray) { tray.markers == markers and tray.lanes == lanes }
 
+  // Whatever a tray can hold is accepted, so a saved tray always reopens.
+  claim every tray: Tray {
+    if tray.markers == markers and tray.lanes == lanes { result is not none }
+  }
+
   if lanes.size != max(markers.size, 1) { return none }
   for run in 0..lanes.size - 1 {
     distance = markers[run + 1] - markers[run]
@@ -195,6 +200,12 @@ pub fn Tray.correct(edit self, place: Place, index: Size, take shape: Shape) {
   require @has(place), index < @lanes[place.lane][place.block].pieces.size
 
   spec before = (old @lanes)[place.lane][place.block].pieces
+  spec others = core_in((old @lanes)[place.lane]) - before[index].shape.length
+
+  // It's refused exactly when the piece is in a run that would overfill, and then nothing changes.
+  claim fails
+    == (place.lane + 1 < @markers.size
+      and others + shape.length > @markers[place.lane + 1] - @markers[place.lane])
   claim if fails { self == old self }
   claim if shape.length <= before[index].shape.length { succeeds }
   claim if succeeds {
@@ -214,6 +225,7 @@ pub fn Tray.remove_piece(edit self, place: Place) {
 
   claim fails == ((old @lanes)[place.lane][place.block].pieces.size > 1)
   claim if fails { self == old self } else { @lanes == without(old @lanes, place) }
+  claim @markers == old @markers
 
   if @block(place).pieces.size > 1 { fail Refusal.is_fitted }
   _ = @lanes[place.lane].remove(place.block)
@@ -253,6 +265,11 @@ fn split(blocks: [Block], room_above: Int, room_below: Int) -> Split {
 
   claim result.above + result.across + result.below == blocks
   claim core_in(result.above) <= room_above and core_in(result.below) <= room_below
+
+  // No more would fit above, and a block lies across only if it won't fit below either.
+  spec rest = blocks[result.above.size..]
+  claim rest.is_empty() or core_in(blocks[..result.above.size + 1]) > room_above
+  claim result.across.size == if core_in(rest) > room_below { 1 } else { 0 }
 
   var filled = 0
   for at, block in blocks {
