@@ -13,6 +13,20 @@ pub type RockLog { pub readonly intervals: List<Interval> = [] }
     every j in i + 1..@intervals.size { @intervals[i].span.bottom <= @intervals[j].span.top }
   }
 
+// Whether the log has this rock in the millimeter below this depth.
+pub spec fn RockLog.shows(self, rock: Str, depth: Int) -> Bool {
+  any each in @intervals {
+    each.span.top <= depth < each.span.bottom and each.rock == rock
+  }
+}
+
+// Whether it has some other rock there. In a gap, it neither shows a rock nor rules one out.
+pub spec fn RockLog.rules_out(self, rock: Str, depth: Int) -> Bool {
+  any each in @intervals {
+    each.span.top <= depth < each.span.bottom and each.rock != rock
+  }
+}
+
 pub fn RockLog.new() -> RockLog { RockLog {} }
 
 // Rebuilds a log that was saved. It's none if the intervals overlap or are out of order.
@@ -31,27 +45,65 @@ pub fn RockLog.restore(take intervals: List<Interval>) -> RockLog? {
 
 // Replaces whatever the log says about this span. With no rock, that leaves a gap.
 pub fn RockLog.record(edit self, span: Span, rock: Rock?) {
-  var intervals = List<Interval>()
-  for interval in @intervals {
-    if interval.span.top < span.top {
-      bottom = min(interval.span.bottom, span.top)
-      intervals.push(Interval { ..interval, span: Span { top: interval.span.top, bottom } })
+  claim every depth: Depth {
+    every name: Rock {
+      @shows(name, depth)
+        == if span.top <= depth < span.bottom {
+          rock == name
+        } else {
+          (old self).shows(name, depth)
+        }
     }
   }
 
+  var intervals = @above(span.top).intervals
   if rock is some(named) { intervals.push(Interval { span, rock: named }) }
-  for interval in @intervals {
-    if interval.span.bottom > span.bottom {
-      top = max(interval.span.top, span.bottom)
-      intervals.push(Interval { ..interval, span: Span { top, bottom: interval.span.bottom } })
+  intervals.append(@below(span.bottom).intervals)
+  @intervals = intervals
+}
+
+// The part of the log that's above this depth.
+fn RockLog.above(self, cut: Depth) -> RockLog {
+  claim every each in result.intervals { each.span.bottom <= cut }
+  claim every depth: Depth {
+    every name: Rock {
+      result.shows(name, depth) == (depth < cut and @shows(name, depth))
     }
   }
 
-  @intervals = intervals
+  intervals = @intervals.filter(each => each.span.top < cut).map(each => Interval {
+    ..each,
+    span: Span { top: each.span.top, bottom: min(each.span.bottom, cut) },
+  })
+
+  RockLog { intervals }
+}
+
+// The part that's below it.
+fn RockLog.below(self, cut: Depth) -> RockLog {
+  claim every each in result.intervals { each.span.top >= cut }
+  claim every depth: Depth {
+    every name: Rock {
+      result.shows(name, depth) == (depth >= cut and @shows(name, depth))
+    }
+  }
+
+  intervals = @intervals.filter(each => each.span.bottom > cut).map(each => Interval {
+    ..each,
+    span: Span { top: max(each.span.top, cut), bottom: each.span.bottom },
+  })
+
+  RockLog { intervals }
 }
 
 // The rock in the millimeter below this depth.
 pub fn RockLog.rock_at(self, depth: Int) -> Str? {
+  claim if result is some(rock) {
+    @shows(rock, depth) and not @rules_out(rock, depth)
+  } else {
+    every each in @intervals { not each.span.top <= depth < each.span.bottom }
+  }
+
   interval = try @intervals.get(@intervals.partition_point(each => each.span.bottom <= depth))
   if interval.span.top <= depth { interval.rock } else { none }
 }
