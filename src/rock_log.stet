@@ -114,20 +114,28 @@ pub type Verdict = agrees | unlogged | conflicts
 // A rock that's seen in the core, and the shallowest millimeter that it could be in.
 pub data Sample { rock: Str, depth: Int }
 
+// What the log says of two samples that have both slid down by `shift`.
+pub spec fn RockLog.verdict_at(self, upper: Sample, lower: Sample, shift: Int) -> Verdict {
+  (first, second) = (upper.depth + shift, lower.depth + shift)
+  if @shows(upper.rock, first) and @shows(lower.rock, second) {
+    :agrees
+  } else if @rules_out(upper.rock, first) or @rules_out(lower.rock, second) {
+    :conflicts
+  } else {
+    :unlogged
+  }
+}
+
 // Compares the log with two samples that can slide down together by up to `slack`. The best
 // position decides.
 pub fn RockLog.verdict(self, upper: Sample, lower: Sample, slack: Size) -> Verdict {
-  // The answer only changes where a sample crosses the edge of an interval.
-  var shifts: List<Int> = [0]
-  for interval in @intervals {
-    for edge in [interval.span.top, interval.span.bottom] {
-      for shift in [edge - upper.depth, edge - lower.depth] {
-        if 0 < shift <= slack { shifts.push(shift) }
-      }
-    }
-  }
+  claim (result is :agrees)
+    == any shift in 0..=slack { @verdict_at(upper, lower, shift) is :agrees }
+  claim (result is :conflicts)
+    == every shift in 0..=slack { @verdict_at(upper, lower, shift) is :conflicts }
 
-  verdicts = shifts.map(shift => both(@compare(upper, shift), @compare(lower, shift)))
+  shifts = @shifts_to_try(upper, lower, slack)
+  verdicts = shifts.map(shift => @compare_both(upper, lower, shift))
   if verdicts.has(:agrees) {
     :agrees
   } else if verdicts.has(:unlogged) {
@@ -137,7 +145,76 @@ pub fn RockLog.verdict(self, upper: Sample, lower: Sample, slack: Size) -> Verdi
   }
 }
 
+spec fn has_edge(intervals: [Interval], depth: Int) -> Bool {
+  any each in intervals { each.span.top == depth or each.span.bottom == depth }
+}
+
+// A few shifts that between them give every answer, since that only changes where a sample crosses
+// the edge of an interval.
+fn RockLog.shifts_to_try(self, upper: Sample, lower: Sample, slack: Size) -> List<Int> {
+  claim every shift in result { 0 <= shift <= slack }
+  claim every shift in 0..=slack {
+    any tried in result {
+      @verdict_at(upper, lower, tried) == @verdict_at(upper, lower, shift)
+    }
+  }
+
+  var shifts: List<Int> = [0]
+  for at, interval in @intervals {
+    invariant every shift in 1..=slack {
+      if has_edge(@intervals[..at], upper.depth + shift)
+          or has_edge(@intervals[..at], lower.depth + shift) {
+        shifts.has(shift)
+      }
+    }
+
+    for edge in [interval.span.top, interval.span.bottom] {
+      for shift in [edge - upper.depth, edge - lower.depth] {
+        if 0 < shift <= slack { shifts.push(shift) }
+      }
+    }
+  }
+
+  prove shifts.has(0)
+  prove every shift in 1..=slack {
+    if has_edge(@intervals, upper.depth + shift) or has_edge(@intervals, lower.depth + shift) {
+      shifts.has(shift)
+    }
+  }
+
+  prove every shift in 0..=slack { shifts.has(@last_crossing(upper, lower, shift)) }
+  shifts
+}
+
+// The last shift, up to this one, at which a sample crossed an edge.
+spec fn RockLog.last_crossing(self, upper: Sample, lower: Sample, shift: Int) -> Int {
+  decreases shift
+  claim if shift >= 0 {
+    0 <= result <= shift and @verdict_at(upper, lower, result) == @verdict_at(upper, lower, shift)
+  }
+
+  claim result == 0
+    or has_edge(@intervals, upper.depth + result)
+    or has_edge(@intervals, lower.depth + result)
+
+  if shift <= 0 { return 0 }
+  if has_edge(@intervals, upper.depth + shift) or has_edge(@intervals, lower.depth + shift) {
+    return shift
+  }
+
+  @last_crossing(upper, lower, shift - 1)
+}
+
+fn RockLog.compare_both(self, upper: Sample, lower: Sample, shift: Int) -> Verdict {
+  claim result == @verdict_at(upper, lower, shift)
+
+  both(@compare(upper, shift), @compare(lower, shift))
+}
+
 fn RockLog.compare(self, sample: Sample, shift: Int) -> Verdict {
+  claim (result is :agrees) == @shows(sample.rock, sample.depth + shift)
+  claim (result is :conflicts) == @rules_out(sample.rock, sample.depth + shift)
+
   logged = @rock_at(sample.depth + shift) else return :unlogged
   if logged == sample.rock { :agrees } else { :conflicts }
 }
