@@ -2,8 +2,10 @@
 //
 // Nobody knows where in a run the missing core was. If it was all below a piece, that piece is at
 // its shallowest, and if it was all above, at its deepest.
-import ./piece { Piece }
-import ./tray { Tray, core_in }
+part proofs/depths
+
+import ./piece { Block, Piece }
+import ./tray { Place, Tray, core_in }
 
 // A piece lies somewhere between these depths. They're as far apart as it is long if its position
 // is certain.
@@ -71,21 +73,40 @@ pub proof fn true_depth_is_in_range(tray: Tray, run: Size, tops: [Int], i: Size)
   room_below(tops, pieces, tray.markers[run], tray.markers[run + 1], i)
 }
 
-proof fn room_above(tops: [Int], pieces: [Piece], top: Int, bottom: Int, i: Int) {
-  require is_possible(tops, pieces, top, bottom), 0 <= i < tops.size
+// Whether one of a block's pieces could have lain with its top at this depth. In a run, that leaves
+// room for the run's other pieces on both sides of it. A loose block only has to be in the tray.
+pub spec fn can_lie_at(tray: Tray, place: Place, index: Size, top: Int) -> Bool {
+  require tray.has(place), index < tray.lanes[place.lane][place.block].pieces.size
 
-  claim top + length_of(pieces[..i]) <= tops[i]
-
-  if i > 0 { room_above(tops, pieces, top, bottom, i - 1) }
+  (markers, blocks) = (tray.markers, tray.lanes[place.lane])
+  block_top = top - length_of(blocks[place.block].pieces[..index])
+  block_bottom = top + length_of(blocks[place.block].pieces[index..])
+  if place.lane + 1 < markers.size {
+    markers[place.lane] + core_in(blocks[..place.block]) <= block_top
+      and block_bottom + core_in(blocks[place.block + 1..]) <= markers[place.lane + 1]
+  } else {
+    markers.size >= 2 and markers[0] <= block_top and block_bottom <= markers[markers.size - 1]
+  }
 }
 
-proof fn room_below(tops: [Int], pieces: [Piece], top: Int, bottom: Int, i: Int) {
-  require is_possible(tops, pieces, top, bottom), 0 <= i < tops.size
-  decreases tops.size - i
+// Whether this range has every depth that the piece could have, and no others.
+pub spec fn is_exact(range: Range?, tray: Tray, place: Place, index: Size) -> Bool {
+  require tray.has(place), index < tray.lanes[place.lane][place.block].pieces.size
 
-  claim tops[i] + length_of(pieces[i..]) <= bottom
+  length = tray.lanes[place.lane][place.block].pieces[index].shape.length
+  if range is some(known) {
+    known.top + length <= known.bottom and every top: Int {
+      can_lie_at(tray, place, index, top) == (known.top <= top <= known.bottom - length)
+    }
+  } else {
+    every top: Int { not can_lie_at(tray, place, index, top) }
+  }
+}
 
-  if i + 1 < tops.size { room_below(tops, pieces, top, bottom, i + 1) }
+pub spec fn piece_count(blocks: [Block]) -> Int {
+  claim result >= 0
+
+  blocks.sum(block => block.pieces.size)
 }
 
 // The range of each piece in any lane. A loose block could be anywhere between the first marker and
@@ -93,16 +114,60 @@ proof fn room_below(tops: [Int], pieces: [Piece], top: Int, bottom: Int, i: Int)
 pub fn lane_ranges(tray: Tray, lane: Size) -> List<Range?> {
   require lane < tray.lanes.size
 
-  if lane < tray.loose_lane() { return run_ranges(tray, lane).map(range => some(range)) }
-
-  var ranges = List<Range?>()
-  for block in tray.lanes[lane] {
-    if tray.markers is [top, .., bottom] and block.length() <= bottom - top {
-      for range in ranges_between(top, bottom, block.pieces) { ranges.push(range) }
-    } else {
-      ranges.grow_by(block.pieces.size, none)
+  spec blocks = tray.lanes[lane]
+  claim result.size == piece_count(blocks)
+  claim every block in 0..blocks.size {
+    every index in 0..blocks[block].pieces.size {
+      is_exact(result[piece_count(blocks[..block]) + index], tray, Place { lane, block }, index)
     }
   }
 
+  if lane < tray.loose_lane() {
+    ranges = run_ranges(tray, lane)
+    proof flattened(blocks)
+    prove every block in 0..blocks.size {
+      every index in 0..blocks[block].pieces.size {
+        at = piece_count(blocks[..block]) + index
+        at < piece_count(blocks) and is_exact(ranges[at], tray, Place { lane, block }, index)
+      }
+    } by {
+      position_in_lane(blocks, block, index)
+    }
+
+    return ranges.map(range => some(range))
+  }
+
+  var ranges = List<Range?>()
+  for at in 0..tray.lanes[lane].size {
+    invariant ranges.size == piece_count(blocks[..at])
+    invariant every block in 0..at {
+      every index in 0..blocks[block].pieces.size {
+        piece_count(blocks[..block]) + index < ranges.size
+          and is_exact(
+            ranges[piece_count(blocks[..block]) + index],
+            tray,
+            Place { lane, block },
+            index,
+          )
+      }
+    }
+
+    ranges.append(loose_ranges(tray, Place { lane, block: at }))
+  }
+
   ranges
+}
+
+fn loose_ranges(tray: Tray, place: Place) -> List<Range?> {
+  require tray.has(place), place.lane == tray.loose_lane()
+
+  claim result.size == tray.lanes[place.lane][place.block].pieces.size
+  claim every index, range in result { is_exact(range, tray, place, index) }
+
+  block = tray.block(place)
+  if tray.markers is [top, .., bottom] and block.length() <= bottom - top {
+    ranges_between(top, bottom, block.pieces).map(range => some(range))
+  } else {
+    List.filled(block.pieces.size, none)
+  }
 }
