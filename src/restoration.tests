@@ -43,6 +43,21 @@ test "loose pieces aren't the neighbors of any run" {
   expect work.slot_above(2) is none and work.slot_below(2) is none
 }
 
+test "a piece reaches exactly as far as the missing length lets it" {
+  // The piece's top can be from 100 to 150 mm down, and the log has shale only at these depths.
+  (top, bottom, expected) = each(
+    (99, 199, Verdict.conflicts),
+    (100, 200, Verdict.agrees),
+    (150, 250, Verdict.agrees),
+    (151, 251, Verdict.conflicts),
+    (120, 219, Verdict.conflicts),
+  )
+  var work = Restoration { tray: tray_of([0, 350], [[100, 100, 100]]) }
+  work.log.record(Span { top: 0, bottom: 350 }, "coal")
+  work.log.record(Span { top, bottom }, "shale")
+  expect work.verdict(work.slots(0)[1]) == expected
+}
+
 test "a join reaches exactly as far as the missing length lets it" {
   // The join can be from 100 to 150 mm down, and needs shale on both sides.
   (top, bottom, expected) = each(
