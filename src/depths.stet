@@ -89,6 +89,26 @@ pub spec fn can_lie_at(tray: Tray, place: Place, index: Size, top: Int) -> Bool 
   }
 }
 
+// That leaves out no depth at which a piece could really have been, wherever the missing core was.
+pub proof fn can_lie_at_true_depth(tray: Tray, place: Place, index: Size, tops: [Int]) {
+  require place.lane < tray.loose_lane(), tray.has(place)
+
+  spec blocks = tray.lanes[place.lane]
+  spec pieces = blocks.flat_map(block => block.pieces)
+  spec top = tray.markers[place.lane]
+  spec bottom = tray.markers[place.lane + 1]
+
+  require index < blocks[place.block].pieces.size, is_possible(tops, pieces, top, bottom)
+
+  spec at = piece_count(blocks[..place.block]) + index
+  claim can_lie_at(tray, place, index, tops[at])
+
+  position_in_lane(blocks, place.block, index)
+  flattened(blocks)
+  room_above(tops, pieces, top, bottom, at)
+  room_below(tops, pieces, top, bottom, at)
+}
+
 // Whether this range has every depth that the piece could have, and no others.
 pub spec fn is_exact(range: Range?, tray: Tray, place: Place, index: Size) -> Bool {
   require tray.has(place), index < tray.lanes[place.lane][place.block].pieces.size

@@ -1,6 +1,7 @@
 // A tray and its log, and what they say together about each piece and join.
 import ./depths { Range, piece_count }
 import ./grade { Join }
+import ./measure { Depth }
 import ./piece { Piece }
 import ./rock_log { RockLog, Sample, Verdict }
 import ./tray { Place, Tray }
@@ -92,8 +93,35 @@ pub fn Restoration.verdict(self, slot: Slot) -> Verdict {
   )
 }
 
+// Whether two pieces could have touched at this depth.
+pub spec fn Restoration.can_meet_at(self, upper: Slot, lower: Slot, depth: Int) -> Bool {
+  require @has(upper), @has(lower)
+
+  @can_lie_at(upper, depth - upper.piece.shape.length) and @can_lie_at(lower, depth)
+}
+
 // Judges two neighbors as if they touched.
 pub fn Restoration.join(self, upper: Slot, lower: Slot) -> Join {
+  claim result.upper == upper.piece.bottom() and result.lower == lower.piece.top()
+
+  // These are the millimeters on each side of the join, if it were at depth 0.
+  spec upper_end = Sample { rock: upper.piece.bottom().rock, depth: -1 }
+  spec lower_end = Sample { rock: lower.piece.top().rock, depth: 0 }
+  claim if @has(upper) and @has(lower) {
+    (result.log is :agrees) == any depth: Int {
+      @can_meet_at(upper, lower, depth) and @log.verdict_at(upper_end, lower_end, depth) is :agrees
+    }
+  }
+
+  claim if @has(upper) and @has(lower) {
+    (result.log is :conflicts)
+      == ((any depth: Int { @can_meet_at(upper, lower, depth) }) and every depth: Int {
+        if @can_meet_at(upper, lower, depth) {
+          @log.verdict_at(upper_end, lower_end, depth) is :conflicts
+        }
+      })
+  }
+
   (above, below) = (upper.piece.bottom(), lower.piece.top())
   log: Verdict = if @meeting_depths(upper, lower) is some(depths) {
     @log.verdict(
@@ -110,14 +138,44 @@ pub fn Restoration.join(self, upper: Slot, lower: Slot) -> Join {
 
 // The depths at which two neighbors could touch. If a marker is between them, it's only there.
 fn Restoration.meeting_depths(self, upper: Slot, lower: Slot) -> Range? {
-  if upper.place.lane != lower.place.lane {
-    marker = @tray.markers[lower.place.lane]
-    return Range { top: marker, bottom: marker }
+  claim if @has(upper) and @has(lower) {
+    every depth: Int {
+      @can_meet_at(upper, lower, depth)
+        == (result is some(range) and range.top <= depth <= range.bottom)
+    }
   }
 
-  top = (try upper.range).top + upper.piece.shape.length
-  bottom = (try lower.range).bottom - lower.piece.shape.length
+  (above, below) = (try upper.range, try lower.range)
+  top = max(above.top + upper.piece.shape.length, below.top)
+  bottom = min(above.bottom, below.bottom - lower.piece.shape.length)
   if top <= bottom { Range { top, bottom } } else { none }
+}
+
+// A join is good exactly when its angles are within 5°, and the log has its two rocks meeting at a
+// depth where the pieces could have touched.
+pub proof fn good_means_logged(work: Restoration, upper: Slot, lower: Slot) {
+  require work.has(upper), work.has(lower)
+
+  spec above = upper.piece.bottom()
+  spec below = lower.piece.top()
+  claim if work.join(upper, lower) returns join {
+    (join.grade() is :good)
+      == (-5 <= above.angle - below.angle <= 5 and any depth: Int {
+        work.can_meet_at(upper, lower, depth)
+          and work.log.shows(above.rock, depth - 1)
+          and work.log.shows(below.rock, depth)
+      })
+  }
+}
+
+// Nor is the curator warned off a true join. If two pieces could have touched at some depth, and
+// the log has no other rock there, it doesn't conflict with their join.
+pub proof fn true_join_never_conflicts(work: Restoration, upper: Slot, lower: Slot, depth: Depth) {
+  require work.has(upper), work.has(lower), work.can_meet_at(upper, lower, depth)
+  require not work.log.rules_out(upper.piece.bottom().rock, depth - 1)
+  require not work.log.rules_out(lower.piece.top().rock, depth)
+
+  claim if work.join(upper, lower) returns join { join.log is not :conflicts }
 }
 
 // The piece just above a lane's upper marker, if there's one.
