@@ -1,7 +1,7 @@
 // A Session runs the view with no terminal.
 
 import ./samples { layout, tray_of, worked_example }
-import ./piece { Piece }
+import ./piece { End, Piece }
 import ./restoration { Restoration }
 import ./tray_file
 
@@ -156,7 +156,8 @@ test "a flipped piece is corrected by its ends' names, and stays where it is" {
   var app = App { work: worked_example() }
   _ = press(edit app, "{right}fe\r\r\x1545\r\r\r")
   piece = app.selected()?.piece else panic("one is selected")
-  expect piece.bottom().angle == 45 and piece.top().rock == "shale"
+  expect piece.bottom() == End { rock: "sandstone", angle: 45 }
+  expect piece.top() == End { rock: "shale", angle: 70 } and piece.shape.length == 300
   expect layout(app.work.tray) == "1 2' 3 | 4 | 5"
 }
 
