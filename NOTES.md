@@ -31,7 +31,8 @@
   If they don't fit there, the first of them goes loose, with any that are confirmed with it.
 - Removing a marker joins its two runs. If it's the first or the last, its run's pieces go loose.
 - A new log interval replaces whatever it overlaps, and one with no rock erases it.
-- Rock names are free text, and are kept in lower case.
+- Rock names are free text, and are kept in lower case, even if they come from a file that was
+  written by hand. A file with a blank one is refused.
 - A new piece gets the lowest number that isn't in use.
 - Distances are whole millimeters, and depths are from 0 to 99999.999 m.
 - Undo reaches back to when the program was started.

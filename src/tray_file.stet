@@ -2,7 +2,7 @@
 // are worked out afresh when it's opened.
 import json { Json }
 import ./measure { Depth, Length }
-import ./piece { Block, End, Number, Piece, Rock, Shape }
+import ./piece { Block, End, Number, Piece, Rock, Shape, parse_rock }
 import ./restoration { Restoration, Slot }
 import ./rock_log { Interval, RockLog, Span }
 import ./tray { Tray }
@@ -78,7 +78,7 @@ pub fn decode(contents: [u8]) -> Restoration {
 
   intervals = saved.log.map(each => Interval {
     span: Span { top: each.top_mm, bottom: each.bottom_mm },
-    rock: each.rock,
+    rock: restored_rock(each.rock),
   })
 
   log = RockLog.restore(intervals)
@@ -87,6 +87,13 @@ pub fn decode(contents: [u8]) -> Restoration {
 }
 
 fn restored_piece(saved: SavedPiece) -> Piece {
-  shape = Shape { length: saved.length_mm, a: saved.a, b: saved.b }
+  shape = Shape { length: saved.length_mm, a: restored_end(saved.a), b: restored_end(saved.b) }
   Piece { number: saved.number, shape, is_flipped: saved.is_flipped }
+}
+
+fn restored_end(saved: End) -> End { End { ..saved, rock: restored_rock(saved.rock) } }
+
+// A file may have been written by hand, and its "Shale" has to match the "shale" that's typed.
+fn restored_rock(name: Str) -> Rock {
+  parse_rock(name) else fail Damaged { reason: "a rock's name is blank" }
 }

@@ -1,4 +1,4 @@
-import ./samples { worked_example }
+import ./samples { tray_of, worked_example }
 import ./tray { Place }
 
 test "order, direction, fits, markers and the log all come back" {
@@ -28,6 +28,7 @@ test "a file that breaks a rule is refused" {
     (`"length_mm": 200`, `"length_mm": 0`),
     (`"number": 2`, `"number": 5`),
     (`"angle": 90`, `"angle": 91`),
+    (`"shale"`, `" "`),
     (`"markers_mm": [`, `"markers_mm": [0,`),
     ("11000,", "12000,"),
     (`"bottom_mm": 10400`, `"bottom_mm": 10401`),
@@ -37,4 +38,18 @@ test "a file that breaks a rule is refused" {
   contents = encode(worked_example())
   expect contents.contains(good)
   expect decode(contents.replace(good, bad)) fails Damaged { .. }
+}
+
+test "a rock in a file that was written by hand is read as if it had been typed" {
+  contents = encode(worked_example())
+  expect decode(contents.replace(`"shale"`, `" Shale"`)) == worked_example()
+}
+
+test "any rock that can be typed comes back" (name: Text) {
+  rock = parse_rock(name) else "coal"
+  var work = Restoration { tray: tray_of([0, 500], [[100]]) }
+  end = End { rock, angle: 45 }
+  work.tray.correct(Place { lane: 0, block: 0 }, 0, Shape { length: 100, a: end, b: end })
+  work.log.record(Span { top: 0, bottom: 500 }, rock)
+  expect decode(encode(work)) == work
 }
