@@ -102,6 +102,27 @@ pub fn Tray.missing(self, run: Size) -> Int {
   @markers[run + 1] - @markers[run] - total_length(@lanes[run])
 }
 
+// The length that's missing from all the runs together. It's none until there's a run.
+pub fn Tray.total_missing(self) -> Int? {
+  spec runs = @lanes[..@lanes.size - 1]
+  claim if @markers is [top, .., bottom] {
+    result is some(total) and total + runs.sum(blocks => core_in(blocks)) == bottom - top
+  } else {
+    result is none
+  }
+
+  if @loose_lane() == 0 { return none }
+
+  var total = 0
+  for run in 0..@loose_lane() {
+    invariant total + runs[..run].sum(blocks => core_in(blocks)) == @markers[run] - @markers[0]
+
+    total += @missing(run)
+  }
+
+  total
+}
+
 // Refuses to add this much to a run that has less than that missing.
 fn Tray.check_room(self, lane: Size, added: Int) {
   if lane < @loose_lane() and added > @missing(lane) {

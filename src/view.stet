@@ -89,12 +89,11 @@ pub fn show(edit app: App) {
 }
 
 fn title_bar(app: App) {
-  var missing = 0
-  for run in 0..app.work.tray.loose_lane() { missing += app.work.tray.missing(run) }
-
   ui.row(style: Style { reverse: true, bold: true }, () => {
     ui.label(" The Dropped Core Tray", width: :fill)
-    if app.work.tray.loose_lane() > 0 { ui.label("{length_text(missing)} missing from the runs ") }
+    if app.work.tray.total_missing() is some(missing) {
+      ui.label("{length_text(missing)} missing from the runs ")
+    }
   })
 }
 

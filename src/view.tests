@@ -67,6 +67,17 @@ test "a single missing millimeter is drawn, and a full run has none" {
   expect press(edit app, "").contains("complete") and not press(edit app, "").contains("·")
 }
 
+test "the title bar adds up what's missing from every run, and a loose piece doesn't lessen it" {
+  var app = App {
+    work: Restoration { tray: tray_of([0, 1000, 1500, 3000], [[700], [480], [], [5]]) },
+  }
+
+  expect press(edit app, "").lines()[0].ends_with(" 1,820 mm missing from the runs")
+
+  app = App { work: Restoration { tray: tray_of([1000], [[100]]) } }
+  expect press(edit app, "").lines()[0] == " The Dropped Core Tray"
+}
+
 test "the cursor stops at the edges" {
   var app = App { work: worked_example() }
   _ = press(edit app, "{up}{left}{right.repeat(5)}")
