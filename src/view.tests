@@ -1,22 +1,8 @@
-// A Session runs the view with no terminal.
-
 import ./samples { layout, tray_of, worked_example }
 import ./piece { End, Piece }
 import ./restoration { Restoration }
+import ./screens { down, escape, left, press, right, up }
 import ./tray_file
-
-const escape = "\x1b"
-const up = "\x1b[A"
-const down = "\x1b[B"
-const right = "\x1b[C"
-const left = "\x1b[D"
-
-// Types the keys, and returns the text on the screen.
-fn press(edit app: App, keys: Str, size: (Int, Int) = (80, 24)) -> Text {
-  var session = ui.Session.new(size)
-  session.send_keys(keys, uses_alt: false)
-  session.render((edit provider) => with ui.View = edit provider { show(edit app) }).text()
-}
 
 test "pieces are entered one after another, and end B's rock defaults to end A's" {
   var app = App {}

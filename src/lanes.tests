@@ -1,0 +1,68 @@
+import extra/term_ui as ui
+import ./measure { Length }
+import ./rock_log { Span }
+import ./samples { tray_of, worked_example }
+import ./screens { down, press, render, right }
+
+// The rows of the lanes, which are below the title bar.
+fn drawn(work: Restoration, keys: Str, columns: Int, rows: Size) -> Text {
+  var app = App { work }
+  press(edit app, keys, (columns, 30)).lines()[1..=rows].join("\n")
+}
+
+// The log has 200 mm of coal (:), 200 of shale (≡) and 300 of chalk (+), and then a gap.
+fn three_beds(lengths: List<Length>) -> Restoration {
+  var work = Restoration { tray: tray_of([5000, 6000], [lengths]) }
+  work.log.record(Span { top: 5000, bottom: 5200 }, "coal")
+  work.log.record(Span { top: 5200, bottom: 5400 }, "shale")
+  work.log.record(Span { top: 5400, bottom: 5700 }, "chalk")
+  work
+}
+
+test "the log is drawn to the same scale as the pieces and the missing length under it" {
+  // Each column is 20 mm.
+  expect drawn(three_beds([200, 200]), "", 55, 4) == """
+    ─ Run 1  5.000–6.000 m  600 mm missing  2 pieces, 400 m
+    log ::::::::::≡≡≡≡≡≡≡≡≡≡+++++++++++++++
+        ┃/≡ 1→ ≡≡/ /≡ 2→ ≡≡/ ······ 600 mm missing ·······┃
+         30╌╌╌╌╌60✗30╌╌╌╌╌60
+    """
+}
+
+test "in a run that wraps, each row has the log for its own depths" {
+  // The rows begin 0, 400 and 800 mm down the run.
+  expect drawn(three_beds([100, 100, 100, 100, 100, 100, 200]), "", 33, 9) == """
+    ─ Run 1  5.000–6.000 m  200 mm mi
+    log ::::::::::::::≡≡≡≡≡≡≡≡≡≡≡≡≡≡
+        ┃/≡1→≡/ /≡2→≡/ /≡3→≡/ /≡4→≡/
+         30╌╌60✗30╌╌60✗30╌╌60✗30╌╌60
+    log +++++++++++++++++++++
+         /!5→≡/ /≡6→≡/ /≡≡≡ 7→ ≡≡≡≡/
+        ✗30╌╌60✗30╌╌60✗30╌╌╌╌╌╌╌╌╌60
+    log
+         ····· 200 mm missing ······┃
+    """
+}
+
+test "directions, fits, grades and conflicts are marked where they are" {
+  expect drawn(worked_example(), "c{right}f{down}f", 70, 11) == """
+    ─ Run 1  10.000–11.000 m  100 mm missing  3 pieces, 900 mm ───────────
+    log :::::::::::::::::::::::::≡≡≡≡≡≡≡≡≡≡≡≡≡≡≡≡≡≡≡≡≡≡≡≡≡≡≡≡≡≡≡≡≡≡≡≡≡≡≡≡
+        ┃/!≡≡≡≡≡ 2← ::::::/═/!: 1← :::│ /≡≡≡≡≡≡≡≡ 3→ ≡≡≡≡≡≡≡≡≡/ ·missing·┃
+         70╌╌╌╌╌╌╌╌╌╌╌╌╌╌42✓40╌╌╌╌╌╌╌90✗60╌╌╌╌╌╌╌╌╌╌╌╌╌╌╌╌╌╌╌33
+    ─ Run 2  11.000–12.000 m  400 mm missing  1 piece, 600 mm ────────────
+    log ≡≡≡≡≡≡≡≡≡≡≡≡≡≡≡≡≡≡≡≡≡≡≡≡≡≡≡≡≡≡≡≡≡≡≡≡≡≡≡≡≡≡≡≡≡≡≡≡≡≡≡≡≡≡≡≡≡≡≡≡≡≡≡≡≡
+        ┃/≡≡≡≡≡≡≡≡≡≡≡≡≡≡≡≡ 4← ≡≡≡≡≡≡≡≡≡≡≡≡≡≡≡≡/ ···· 400 mm missing ·····┃
+        ✗60╌╌╌╌╌╌╌╌╌╌╌╌╌╌╌╌╌╌╌╌╌╌╌╌╌╌╌╌╌╌╌╌╌╌30
+    ─ Loose  1 piece, 250 mm ─────────────────────────────────────────────
+         /≡≡ 5→ ≡≡≡/
+         30╌╌╌╌╌╌╌60
+    """
+}
+
+test "the selected piece is highlighted, and its whole block while it's held" {
+  var app = App { work: worked_example() }
+  expect ui.highlighted_text(render(edit app, "c{right}")).lines()[1..] == ["42╌╌╌╌╌╌╌╌╌╌╌╌╌╌╌╌╌70"]
+  expect ui.highlighted_text(render(edit app, " ")).lines()[1..]
+    == ["90╌╌╌╌╌╌╌╌╌╌4042╌╌╌╌╌╌╌╌╌╌╌╌╌╌╌╌╌70"]
+}
