@@ -1,0 +1,60 @@
+import ./measure { Depth, Length }
+import ./rock_log { Span }
+import ./samples { tray_of, worked_example }
+import ./screens { down, press }
+
+// The lines about the selected piece, from the one that begins with `title`.
+fn details(work: Restoration, keys: Str, title: Str, count: Size) -> Text {
+  var app = App { work }
+  lines = press(edit app, keys, (100, 30)).lines()
+  first = lines.find_where(line => line.starts_with(" {title} ")) else panic("it isn't shown")
+  lines[first..first + count].map(line => line[1..]).join("\n")
+}
+
+test "each end is set against its own neighbor, even across a marker, but not a loose piece" {
+  // Every piece has 30° at its top, and 60° at its bottom. Run 4 is empty.
+  lanes: List<List<Length>> = [[90, 90], [90, 90], [90], [], [90], [90, 90]]
+  work = Restoration { tray: tray_of([0, 200, 400, 600, 800, 1000], lanes) }
+  (number, above, below): (Int, Int?, Int?) = each(
+    (1, none, 2),
+    (2, 1, 3),
+    (3, 2, 4),
+    (4, 3, 5),
+    (5, 4, none),
+    (6, none, none),
+    (7, none, 8),
+    (8, 7, none),
+  )
+  top = above.map(n => "✗ poor  shale 30° meets {n}'s shale 60°, log can't say") else "shale 30°"
+  bottom = below.map(n => "✗ poor  shale 60° meets {n}'s shale 30°, log can't say") else "shale 60°"
+  expect details(work, "g{number}\r", "Top", 2) == "Top      {top}\nBottom   {bottom}"
+}
+
+test "a piece's lines have its range, both joins, and only the log that it could lie in" {
+  var work = worked_example()
+  work.log.record(Span { top: 10_000, bottom: 10_500 }, "sandstone")
+  work.log.record(Span { top: 11_000, bottom: 11_001 }, "coal")
+  expect details(work, "g2\rcg3\r", "Piece", 4) == """
+    Piece 3  400 mm, end A up, within 10.500–11.000 m (100 mm of play)
+    Top      ~ fair  shale 60° fits 2's shale 70°, log agrees
+    Bottom   ✗ poor  shale 33° meets 4's shale 30°, log conflicts
+    Log      agrees  10.500–11.000 m shale
+    """
+}
+
+test "a piece is said to be at an exact depth only if nothing is missing" {
+  (markers, expected): (List<Depth>, Text) = each(
+    ([500, 600], "exactly at 0.500–0.600 m"),
+    ([500, 601], "within 0.500–0.601 m (1 mm of play)"),
+    ([500, 599], "no range until the markers leave room for it"),
+  )
+  work = Restoration { tray: tray_of(markers, [[], [100]]) }
+  expect details(work, "{down}f", "Piece", 1) == "Piece 1  100 mm, end B up, {expected}"
+}
+
+test "an empty run shows its own part of the log" {
+  var work = Restoration { tray: tray_of([0, 500, 900, 1000], []) }
+  work.log.record(Span { top: 0, bottom: 1000 }, "coal")
+  work.log.record(Span { top: 500, bottom: 900 }, "shale")
+  expect details(work, down, "Run", 2) == "Run 2    is empty\nLog        0.500–0.900 m shale"
+}
