@@ -1,5 +1,6 @@
+import ./actions { Actions, Start }
 import ./samples { layout, tray_of, worked_example }
-import ./piece { End, Piece }
+import ./piece { End, Number, Piece }
 import ./restoration { Restoration }
 import ./screens { down, escape, left, press, right, up }
 import ./tray_file
@@ -184,43 +185,14 @@ test "the help fits on the screen, and takes the keys until it's closed" {
   expect not press(edit app, escape).contains("Help")
 }
 
-// Markers and log entries are 100 mm apart, so that they often meet each other and the pieces.
-type Decimeter = Int where 95 <= it <= 125
-type Arrow = Int where 0 <= it <= 3
-type Digit = Int where 0 <= it <= 3
-
-type Action =
-  | select(Arrow)
-  | carry(Arrow)
-  | send(Digit)
-  | flip
-  | toggle_fit
-  | add_marker(Decimeter)
-  | remove_marker(Decimeter)
-  | log(Decimeter, Decimeter)
-
-type Actions = List<Action> where it.size <= 24
-
-fn keys_for(action: Action) -> Text {
-  arrows = [up, down, left, right]
-  match action {
-    :select(arrow) => arrows[arrow]
-    :carry(arrow) => " {arrows[arrow]} "
-    :send(digit) => "{digit}"
-    :flip => "f"
-    :toggle_fit => "c"
-    :add_marker(depth) => "m{meters(depth)}\r{escape}"
-    :remove_marker(depth) => "M\x15{meters(depth)}\r{escape}"
-    :log(top, bottom) => "l\x15{meters(top)}\r{meters(bottom)}\rcoal\r{escape}"
-  }
-}
-
-fn meters(depth: Decimeter) -> Text { "{depth / 10}.{depth % 10}" }
-
 fn measurements(work: Restoration) -> List<Piece> {
   work.tray.pieces()
     .map(piece => Piece { ..piece, is_flipped: false })
     .sorted_by(piece => piece.number)
+}
+
+fn others(pieces: [Piece], number: Number?) -> List<Piece> {
+  pieces.filter(piece => piece.number != number)
 }
 
 // Each confirmed fit, as the two ends that touch, such as "1B 2A".
@@ -240,17 +212,31 @@ fn fits(work: Restoration) -> Set<Text> {
   found
 }
 
-test "the rules hold whatever is pressed, and all of it can be undone" (actions: Actions) {
+test "the rules hold whatever is pressed, and all of it can be undone" (
+  start: Start,
+  actions: Actions,
+) {
   set_time_limit(120s)
-  var app = App { work: worked_example() }
+  var app = App { work: start.work() }
   for action in actions {
-    fits_before = fits(app.work)
-    _ = press(edit app, keys_for(action), size: (20, 6))
+    (pieces_before, fits_before) = (measurements(app.work), fits(app.work))
+    selected = app.selected()?.piece.number
+    _ = press(edit app, action.keys(selected is not none), size: (20, 6))
     tray = app.work.tray
-    screen = press(edit app, "", size: (80, 10 + 4 * tray.lanes.size))
+    screen = press(edit app, "", size: (80, 10 + 4 * tray.lanes.size + tray.pieces().size))
 
-    expect measurements(app.work) == measurements(worked_example())
-    if action is not :toggle_fit { expect fits(app.work) == fits_before }
+    pieces = measurements(app.work)
+    match action {
+      :undo | :redo => {}
+      :add(_) => {
+        expect pieces.size == pieces_before.size + 1
+        expect others(pieces, app.selected()?.piece.number) == pieces_before
+      }
+      :correct(_, _) | :remove => expect others(pieces, selected) == others(pieces_before, selected)
+      else => expect pieces == pieces_before
+    }
+
+    if action is not :toggle_fit | :undo | :redo { expect fits(app.work) == fits_before }
     expect tray_file.decode(tray_file.encode(app.work)) == app.work
     for run in 0..tray.markers.size - 1 {
       core = tray.lanes[run].sum(block => block.pieces.sum(piece => piece.shape.length))
@@ -263,8 +249,8 @@ test "the rules hold whatever is pressed, and all of it can be undone" (actions:
     }
   }
 
-  _ = press(edit app, "u".repeat(actions.size))
-  expect app.work == worked_example()
+  _ = press(edit app, "u".repeat(actions.size), size: (20, 6))
+  expect app.work == start.work()
 }
 
 test "a screen of any size can be drawn" {

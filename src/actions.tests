@@ -1,0 +1,116 @@
+// Generated trays, and generated things for the curator to do to them.
+import ./piece { End, Rock, Shape }
+import ./restoration { Restoration }
+import ./rock_log { Span }
+import ./samples { worked_example }
+import ./screens { down, escape, left, right, up }
+import ./tray { Place }
+
+// Markers and log entries are 100 mm apart, so that they often meet each other and the pieces.
+pub type Decimeter = Int where 95 <= it <= 125
+pub type Arrow = Int where 0 <= it <= 3
+pub type Digit = Int where 0 <= it <= 3
+pub type Small = Int where 1 <= it <= 8
+pub type Kind = coal | shale | sandstone
+
+pub fn Kind.rock(self) -> Rock { "{@name}" }
+
+// A piece's measurements, from few enough values that pieces often fill a run or fit each other.
+pub data Sketch { size: Small, a: Kind, a_angle: Small, b: Kind, b_angle: Small }
+
+pub fn Sketch.shape(self) -> Shape {
+  Shape {
+    length: 100 * @size,
+    a: End { rock: @a.rock(), angle: 5 * @a_angle },
+    b: End { rock: @b.rock(), angle: 5 * @b_angle },
+  }
+}
+
+// These are in the order of the form's fields.
+pub type Field = length | a_rock | a_angle | b_rock | b_angle
+
+fn Sketch.typed(self) -> List<Text> {
+  shape = @shape()
+  ["{shape.length}", shape.a.rock, "{shape.a.angle}", shape.b.rock, "{shape.b.angle}"]
+}
+
+pub type Action =
+  | select(Arrow)
+  | carry(Arrow)
+  | hold
+  | send(Digit)
+  | flip
+  | toggle_fit
+  | add_marker(Decimeter)
+  | remove_marker(Decimeter)
+  | log(Decimeter, Decimeter, Kind?)
+  | add(Sketch)
+  | correct(Field, Sketch)
+  | remove
+  | find(Small)
+  | undo
+  | redo
+
+pub type Actions = List<Action> where it.size <= 24
+
+// With no piece selected, `e` opens no form, so she doesn't go on to type in one.
+pub fn Action.keys(self, has_selection: Bool) -> Text {
+  arrows = [up, down, left, right]
+  match self {
+    :select(arrow) => arrows[arrow]
+    :carry(arrow) => " {arrows[arrow]} "
+    :hold => " "
+    :send(digit) => "{digit}"
+    :flip => "f"
+    :toggle_fit => "c"
+    :add_marker(depth) => "m{meters(depth)}\r{escape}"
+    :remove_marker(depth) => "M\x15{meters(depth)}\r{escape}"
+    :log(top, bottom, kind) =>
+      "l\x15{meters(top)}\r{meters(bottom)}\r{kind?.name else ""}\r{escape}"
+    :add(sketch) => "a{sketch.typed().join("\r")}\r{escape}"
+    :correct(_, _) if not has_selection => "e"
+    :correct(field, sketch) => {
+      at = Int(field)
+      "e{"\r".repeat(at)}\x15{sketch.typed()[at]}{"\r".repeat(5 - at)}{escape}"
+    }
+    :remove => "x"
+    :find(number) => "g{number}\r{escape}"
+    :undo => "u"
+    :redo => "r"
+  }
+}
+
+fn meters(depth: Decimeter) -> Text { "{depth / 10}.{depth % 10}" }
+
+// `lane` is where the piece goes if there's room, and `is_fitted` joins it to the one before it.
+pub data Entered { sketch: Sketch, lane: Digit, is_flipped: Bool, is_fitted: Bool }
+
+pub type Markers = List<Decimeter> where it.size <= 4
+pub type Pieces = List<Entered> where it.size <= 7
+
+// The tray that she begins with.
+pub type Start = example | entered(Markers, Pieces, Kind?)
+
+pub fn Start.work(self) -> Restoration {
+  :entered(markers, pieces, logged) = self else return worked_example()
+  var work = Restoration {}
+  for depth in Set.of(markers) { work.tray.add_marker(100 * depth) }
+  work.log.record(Span { top: 10_000, bottom: 12_000 }, logged?.rock())
+  for piece in pieces {
+    _ = work.tray.add_piece(piece.sketch.shape())
+    loose = work.tray.loose_lane()
+    var place = Place { lane: loose, block: work.tray.lanes[loose].size - 1 }
+    if piece.lane < loose and piece.sketch.shape().length <= work.tray.missing(piece.lane) {
+      to = Place { lane: piece.lane, block: work.tray.lanes[piece.lane].size }
+      work.tray.move(place, to)
+      place = to
+    }
+
+    if piece.is_flipped { work.tray.flip(place) }
+    if piece.is_fitted and place.block > 0 {
+      work.tray.confirm_fit(Place { ..place, block: place.block - 1 })
+    }
+  }
+
+  work
+}
