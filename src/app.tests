@@ -1,0 +1,28 @@
+import ./actions { Action, Actions, Start }
+import ./model { Desk, Model, Snapshot }
+import ./screens { press }
+
+// Takes each action in the program and in the model, and compares them.
+fn check_against_model(start: Start, actions: [Action]) {
+  var app = App { work: start.work() }
+  var model = Model { now: Snapshot { desk: Desk.of(app.work) } }
+  for action in actions {
+    _ = press(edit app, action.keys(app.selected() is not none), size: (20, 6))
+    model.apply(action)
+    expect Desk.of(app.work) == model.now.desk
+    expect (app.cursor.lane, app.cursor.slot) == (model.now.lane, model.now.slot)
+    expect app.is_holding == model.is_holding and app.form is none
+    expect (app.past.size, app.undone.size) == (model.past.size, model.undone.size)
+  }
+}
+
+test "each key does what it does in a plain model" (start: Start, actions: Actions) {
+  set_time_limit(120s)
+  check_against_model(start, actions)
+}
+
+// Generated lists are mostly short, and it takes many steps to fill, fit and then disturb a run.
+test "a long session agrees with the model too" (start: Start, actions: [Action; 80]) {
+  set_time_limit(120s)
+  check_against_model(start, actions)
+}

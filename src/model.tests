@@ -1,0 +1,249 @@
+// What each key should do, written from README.md and NOTES.md. It's slow and plain, and must share
+// no code with the program's tray, log or commands.
+import ./actions { Action, Arrow, Field }
+import ./piece { Piece, Rock, Shape }
+import ./restoration { Restoration }
+
+// A lane is a flat list of these. `is_fitted` says that a piece is confirmed with the one above it.
+pub data Entry { piece: Piece, is_fitted: Bool }
+
+// The log has the rock for each decimeter.
+pub data Desk { markers: List<Int>, lanes: List<List<Entry>>, log: Map<Int, Rock> }
+
+pub fn Desk.of(work: Restoration) -> Desk {
+  lanes = work.tray.lanes.map(blocks => blocks.flat_map(block => {
+    List.filled_by(block.pieces.size, i => Entry { piece: block.pieces[i], is_fitted: i > 0 })
+  }))
+
+  var log = Map<Int, Rock>()
+  for each in work.log.intervals {
+    for depth in each.span.top..each.span.bottom by 100 { log[depth] = each.rock }
+  }
+
+  Desk { markers: work.tray.markers.map(marker => Int(marker)), lanes, log }
+}
+
+fn length_of(entries: [Entry]) -> Int { entries.sum(entry => entry.piece.shape.length) }
+
+fn Desk.is_overfull(self) -> Bool {
+  for run in 0..@markers.size - 1 {
+    if length_of(@lanes[run]) > @markers[run + 1] - @markers[run] { return true }
+  }
+
+  false
+}
+
+// Where the block that has this entry begins and ends.
+fn block_around(entries: [Entry], at: Int) -> (Int, Int) {
+  var first = at, end = at + 1
+  while entries[first].is_fitted { first -= 1 }
+  while end < entries.size and entries[end].is_fitted { end += 1 }
+  (first, end)
+}
+
+pub data Snapshot { desk: Desk, lane: Int = 0, slot: Int = 0 }
+
+pub data Model {
+  now: Snapshot,
+  is_holding: Bool = false,
+  past: List<Snapshot> = [],
+  undone: List<Snapshot> = [],
+}
+
+fn Model.selected(self) -> Piece? { @now.desk.lanes[@now.lane].get(@now.slot)?.piece }
+
+fn Model.point_at(edit self, lane: Int, slot: Int) {
+  @now.lane = lane.clamp(0, @now.desk.lanes.size - 1)
+  @now.slot = max(min(slot, @now.desk.lanes[@now.lane].size - 1), 0)
+}
+
+fn Model.find(edit self, number: Int?) {
+  for lane, entries in @now.desk.lanes {
+    if entries.find_where(entry => entry.piece.number == number) is some(slot) {
+      return @point_at(lane, slot)
+    }
+  }
+
+  @point_at(@now.lane, @now.slot)
+}
+
+// Makes the change, unless it overfills a run.
+fn Model.propose(edit self, desk: Desk) -> Bool {
+  if desk.is_overfull() { return false }
+
+  number = @selected()?.number
+  @past.push(@now)
+  @undone = []
+  @now.desk = desk
+  @find(number)
+  true
+}
+
+pub fn Model.apply(edit self, action: Action) {
+  var desk = copy @now.desk
+  match action {
+    :select(arrow) => @press_arrow(arrow)
+    :carry(arrow) => for step in [Action.hold, :select(arrow), :hold] { @apply(step) }
+    :hold => @is_holding = not @is_holding
+    :send(0) => _ = @send(desk.lanes.size - 1)
+    :send(run) => if run < desk.lanes.size { _ = @send(run - 1) }
+    :flip => @flip()
+    :toggle_fit => if edit desk.lanes[@now.lane].get(@now.slot + 1) is some(next) {
+      next.is_fitted = not next.is_fitted
+      _ = @propose(desk)
+    }
+    :add_marker(depth) => if not desk.markers.has(100 * depth) { @add_marker(100 * depth) }
+    :remove_marker(depth) => if desk.markers.find(100 * depth) is some(at) { @remove_marker(at) }
+    :log(top, bottom, kind) => if top < bottom {
+      for depth in 100 * top..100 * bottom by 100 {
+        if kind is some(named) {
+          desk.log[depth] = named.rock()
+        } else {
+          _ = desk.log.swap_remove(depth)
+        }
+      }
+
+      _ = @propose(desk)
+    }
+    :add(sketch) => @add(sketch.shape())
+    :correct(field, sketch) => @correct(field, sketch.shape())
+    :remove => @remove()
+    :find(number) => @find(number)
+    :undo => if @past.pop() is some(snapshot) {
+      @undone.push(replace(edit @now, snapshot))
+      @is_holding = false
+    }
+    :redo => if @undone.pop() is some(snapshot) {
+      @past.push(replace(edit @now, snapshot))
+      @is_holding = false
+    }
+  }
+
+  opens_form = action is :add_marker(_)
+    | :remove_marker(_)
+    | :log(_, _, _)
+    | :add(_)
+    | :correct(_, _)
+    | :find(_)
+  if opens_form or @selected() is none { @is_holding = false }
+}
+
+fn Model.press_arrow(edit self, arrow: Arrow) {
+  (lanes, slots) = [(-1, 0), (1, 0), (0, -1), (0, 1)][arrow]
+  if not @is_holding { return @point_at(@now.lane + lanes, @now.slot + slots) }
+
+  if lanes != 0 {
+    var lane = @now.lane + lanes
+    while 0 <= lane < @now.desk.lanes.size and not @send(lane) { lane += lanes }
+    return
+  }
+
+  // The block changes places with the one beside it.
+  entries = @now.desk.lanes[@now.lane]
+  (first, end) = block_around(entries, @now.slot)
+  boundary = if slots < 0 { first } else { end }
+  if 0 < boundary < entries.size {
+    (from, to) = (block_around(entries, boundary - 1).0, block_around(entries, boundary).1)
+    var desk = copy @now.desk
+    desk.lanes[@now.lane] =
+      entries[..from] + entries[boundary..to] + entries[from..boundary] + entries[to..]
+    _ = @propose(desk)
+  }
+}
+
+fn Model.send(edit self, lane: Int) -> Bool {
+  if @selected() is none or lane == @now.lane { return false }
+
+  entries = @now.desk.lanes[@now.lane]
+  (first, end) = block_around(entries, @now.slot)
+  var desk = copy @now.desk
+  desk.lanes[lane].extend(entries[first..end])
+  desk.lanes[@now.lane].remove_range(first, end)
+  @propose(desk)
+}
+
+fn Model.flip(edit self) {
+  if @selected() is none { return }
+
+  entries = @now.desk.lanes[@now.lane]
+  (first, end) = block_around(entries, @now.slot)
+  var desk = copy @now.desk
+  for at in first..end {
+    piece = entries[first + end - 1 - at].piece
+    desk.lanes[@now.lane][at].piece = Piece { ..piece, is_flipped: not piece.is_flipped }
+  }
+
+  _ = @propose(desk)
+}
+
+fn Model.add(edit self, shape: Shape) {
+  var desk = copy @now.desk, number = 1
+  while desk.lanes.any(entries => entries.any(entry => entry.piece.number == number)) {
+    number += 1
+  }
+
+  desk.lanes[desk.lanes.size - 1].push(Entry { piece: Piece { number, shape }, is_fitted: false })
+  _ = @propose(desk)
+  @find(number)
+}
+
+fn Model.correct(edit self, field: Field, typed: Shape) {
+  var desk = copy @now.desk
+  edit entry = desk.lanes[@now.lane].get(@now.slot) else return
+  edit shape = entry.piece.shape
+  match field {
+    :length => shape.length = typed.length
+    :a_rock => shape.a.rock = typed.a.rock
+    :a_angle => shape.a.angle = typed.a.angle
+    :b_rock => shape.b.rock = typed.b.rock
+    :b_angle => shape.b.angle = typed.b.angle
+  }
+
+  _ = @propose(desk)
+}
+
+fn Model.remove(edit self) {
+  if @selected() is none { return }
+
+  var desk = copy @now.desk
+  if block_around(desk.lanes[@now.lane], @now.slot) == (@now.slot, @now.slot + 1) {
+    _ = desk.lanes[@now.lane].remove(@now.slot)
+    _ = @propose(desk)
+    @is_holding = false
+  }
+}
+
+fn Model.add_marker(edit self, depth: Int) {
+  var desk = copy @now.desk
+  at = desk.markers.count(marker => marker < depth)
+  desk.markers.insert(at, depth)
+  if desk.markers.size > 1 { desk.lanes.insert(min(at, desk.markers.size - 2), []) }
+
+  if 0 < at < desk.markers.size - 1 {
+    // Blocks go down from the end of the run until the rest fit.
+    while length_of(desk.lanes[at - 1]) > depth - desk.markers[at - 1] {
+      first = block_around(desk.lanes[at - 1], desk.lanes[at - 1].size - 1).0
+      desk.lanes[at] = desk.lanes[at - 1].split_off(first) + desk.lanes[at]
+    }
+
+    if desk.is_overfull() {
+      rest = desk.lanes[at].split_off(block_around(desk.lanes[at], 0).1)
+      across = replace(edit desk.lanes[at], rest)
+      desk.lanes[desk.lanes.size - 1].append(across)
+    }
+  }
+
+  _ = @propose(desk)
+}
+
+fn Model.remove_marker(edit self, at: Int) {
+  var desk = copy @now.desk
+  last = desk.markers.size - 1
+  _ = desk.markers.remove(at)
+  if last > 0 {
+    entries = desk.lanes.remove(min(at, last - 1))
+    desk.lanes[if 0 < at < last { at - 1 } else { last - 1 }].append(entries)
+  }
+
+  _ = @propose(desk)
+}
