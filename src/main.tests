@@ -1,7 +1,9 @@
 // These tests run the real main on a fake terminal. Time is simulated, so waiting takes no time.
 import sockets { FakeSignals }
 import system { FakeDisk, FakeEnv, FakeLog, FakeStdin, FakeStdout }
+import tasks
 import unix { FakeTerminal }
+import extra/tui
 import ./samples { layout, worked_example }
 
 with Env = FakeEnv { vars: Map(), arguments: ["tray.json"] },
@@ -15,6 +17,13 @@ with Env = FakeEnv { vars: Map(), arguments: ["tray.json"] },
 const add_piece = "a215\rshale\r35\r\r90\r\x1b"
 
 fn saved_layout() -> Text { layout(storage.open("tray.json").0.tray) }
+
+// What the terminal shows now.
+fn screen() -> Text {
+  var pane = tui.Pane.new(80, 24, 0)
+  _ = pane.push(Stdout.out)
+  pane.frame(0).text()
+}
 
 test "the work is saved, and the next run carries on from it" {
   run_as_written()  // If the q were lost, the program would rightly keep running.
@@ -48,6 +57,44 @@ test "work that can't be saved is flagged, and printed at the end" {
   Stdin.after(2s, "q")
   expect main() == 1
   expect Stdout.out.contains("NOT SAVED") and Stdout.out.contains(`"length_mm": 215`)
+}
+
+test "a save that fails is tried again with no key pressed, and its warning then goes" {
+  run_as_written()
+  Fs.free_bytes = 0
+  Stdin.after(1s, add_piece)
+  Stdin.after(5s, "q")
+  (exit_code, _) = tasks.all(
+    () => main(),
+    () => {
+      _ = tasks.sleep(2s)
+      expect screen().contains("NOT SAVED")
+      Fs.free_bytes = 1_000_000
+      _ = tasks.sleep(2s)
+      expect saved_layout() == "1" and not screen().contains("NOT SAVED")
+    },
+  )
+
+  expect exit_code == 0
+}
+
+test "if another program changes the file, both its contents and her work are kept" {
+  run_as_written()
+  Fs.files["tray.json"] = tray_file.encode(worked_example()).into_bytes()
+  Stdin.after(2s, "f")
+  Stdin.after(3s, "q")
+  (exit_code, _) = tasks.all(
+    () => main(),
+    () => {
+      _ = tasks.sleep(1s)
+      Fs.files["tray.json"] = copy "shopping list".bytes
+    },
+  )
+
+  expect exit_code == 1 and Fs.files["tray.json"] == "shopping list"
+  expect Log.lines.any(line => line.contains("another program has changed the file"))
+  printed = Stdout.out[Stdout.out.find_bytes("\{\n") else 0..]
+  expect layout(tray_file.decode(printed).tray) == "1' 2 3 | 4 | 5"
 }
 
 test "a file that isn't a tray is left alone" {

@@ -46,3 +46,44 @@ test "a save survives a power cut" {
   Disk.restart(each(0..9))
   expect open("tray.json").0 == worked_example()
 }
+
+test "a file that another program has changed is never overwritten" {
+  if each(false, true) { io.save("tray.json", tray_file.encode(with_loose(1))) }
+  var storage = open("tray.json").1
+  if each(false, true) { storage.save("tray.json", with_loose(2)) }
+
+  // The other program may leave a tray, or something else.
+  theirs = each("", "shopping list", tray_file.encode(with_loose(1)) + " ")
+  io.save("tray.json", theirs)
+  for _ in 0..2 {
+    expect storage.save("tray.json", with_loose(3)) fails ChangedElsewhere {}
+  }
+
+  expect io.read_text("tray.json") == theirs
+}
+
+test "an earlier version that somebody has put back isn't overwritten" {
+  var storage = open("tray.json").1
+  storage.save("tray.json", with_loose(1))
+  storage.save("tray.json", with_loose(2))
+  io.save("tray.json", tray_file.encode(with_loose(1)))
+  expect storage.save("tray.json", with_loose(3)) fails ChangedElsewhere {}
+  expect open("tray.json").0 == with_loose(1)
+}
+
+test "a file that may not be read isn't taken for an empty tray" {
+  io.save("tray.json", tray_file.encode(with_loose(1)))
+  Fs.denied = ["tray.json"]
+  expect open("tray.json") fails io.Error { reason: :denied, .. }
+}
+
+test "work that's already in the file isn't written again" {
+  var storage = open("tray.json").1
+  storage.save("tray.json", Restoration {})
+  expect not io.exists("tray.json")
+
+  storage.save("tray.json", with_loose(1))
+  changes = Fs.changes_tried
+  storage.save("tray.json", with_loose(1))
+  expect Fs.changes_tried == changes
+}
