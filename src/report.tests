@@ -1,4 +1,6 @@
-import ./samples { worked_example }
+import ./piece { End, Shape }
+import ./rock_log { Span }
+import ./samples { tray_of, worked_example }
 import ./tray { Place }
 
 test "the report has the order, each piece's range, and what's missing" {
@@ -14,4 +16,26 @@ test "the report has the order, each piece's range, and what's missing" {
     2,missing,400,11.000,12.000,,,,,,,,
     loose,5,250,10.000,12.000,B,shale,60,shale,30,agrees,,no
     """
+}
+
+test "each value is under its heading, and only a run with length missing has a row for it" {
+  var work = Restoration { tray: tray_of([0, 100, 201], [[100], [100], [202]]) }
+  work.log.record(Span { top: 0, bottom: 100 }, "coal")
+  (ends, join) = ("top_rock,top_angle,bottom_rock,bottom_angle", "join_above,is_fit_confirmed")
+  expect to_csv(work) == """
+    run,piece,length_mm,shallowest_top_m,deepest_bottom_m,upper_end,{ends},log,{join}
+    1,1,100,0.000,0.100,A,shale,30,shale,60,conflicts,,no
+    2,2,100,0.100,0.201,A,shale,30,shale,60,unlogged,poor,no
+    2,missing,1,0.100,0.201,,,,,,,,
+    loose,3,202,,,A,shale,30,shale,60,unlogged,,no
+
+    """
+}
+
+test "a rock's name can't add a column, or run as a formula in a spreadsheet" {
+  var work = Restoration { tray: tray_of([], [[100]]) }
+  (a, b) = (End { rock: "=1+1", angle: 30 }, End { rock: "shale, red", angle: 60 })
+  work.tray.correct(Place { lane: 0, block: 0 }, 0, Shape { length: 100, a, b })
+  expect to_csv(work).lines()[1]
+    == `"loose","1","100","","","A","'=1+1","30","shale, red","60","unlogged","","no"`
 }

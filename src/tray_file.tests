@@ -22,6 +22,12 @@ test "the file has each run's missing length, and every piece's range" {
   ]
 }
 
+test "a piece with no possible depth is saved with no range" {
+  work = Restoration { tray: tray_of([500, 599], [[], [100]]) }
+  piece = json.decode<SavedTray>(encode(work)).lanes[1].blocks[0].pieces[0]
+  expect piece.shallowest_top_mm is none and piece.deepest_bottom_mm is none
+}
+
 test "a file that breaks a rule is refused" {
   (good, bad) = each(
     (`"length_mm": 200`, `"length_mm": 301`),
