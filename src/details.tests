@@ -42,6 +42,11 @@ test "a piece's lines have its range, both joins, and only the log that it could
     """
 }
 
+test "the log's verdict is about the selected piece" {
+  expect details(worked_example(), "g2\rf", "Log", 1).starts_with("Log      conflicts  ")
+  expect details(worked_example(), "g2\rfg1\r", "Log", 1).starts_with("Log      agrees  ")
+}
+
 test "a piece is said to be at an exact depth only if nothing is missing" {
   (markers, expected): (List<Depth>, Text) = each(
     ([500, 600], "exactly at 0.500–0.600 m"),

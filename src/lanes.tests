@@ -66,3 +66,17 @@ test "the selected piece is highlighted, and its whole block while it's held" {
   expect ui.highlighted_text(render(edit app, " ")).lines()[1..]
     == ["90╌╌╌╌╌╌╌╌╌╌4042╌╌╌╌╌╌╌╌╌╌╌╌╌╌╌╌╌70"]
 }
+
+test "the selected piece is always on the screen, and arrows show where there's more" {
+  work = Restoration { tray: tray_of([0, 900, 1800], List.filled(3, List.filled(9, Length(100)))) }
+  var app = App { work }
+  number = each(1..=27)
+
+  // There's room for four rows of the lanes, and each lane wraps.
+  frame = render(edit app, "g{number}\r", (33, 13))
+  shown = frame.text().lines()[1..=4].join("\n")
+  expect shown.contains(":{number}→") or shown.contains(" {number}→")
+  expect ui.highlighted_text(frame).lines()[1..].size == 1
+  if number == 1 { expect shown.contains("▼") and not shown.contains("▲") }
+  if number == 27 { expect shown.contains("▲") and not shown.contains("▼") }
+}

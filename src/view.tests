@@ -1,5 +1,6 @@
 import ./actions { Actions, Start }
 import ./samples { layout, tray_of, worked_example }
+import ./measure { Depth }
 import ./piece { End, Number, Piece }
 import ./restoration { Restoration }
 import ./screens { down, escape, left, press, right, up }
@@ -12,6 +13,12 @@ test "pieces are entered one after another, and end B's rock defaults to end A's
   [first, second] = app.work.tray.pieces() else panic("two were entered")
   expect first.shape.length == 215 and first.top().angle == 35 and first.bottom().rock == "shale"
   expect second.top().rock == "coal" and second.bottom().angle == 20
+}
+
+test "the number that she's told to write on a piece is the one that it gets" {
+  var app = App { work: worked_example() }
+  expect press(edit app, "{right}xa215\rshale\r35\r\r90\r").contains("Added piece 2.")
+  expect layout(app.work.tray) == "1 3 | 4 | 5 2"
 }
 
 test "a mistake keeps what was typed, and goes back to its field" {
@@ -43,6 +50,12 @@ test "removing a marker says which pieces it displaced, and the cursor goes with
   var app = App { work: worked_example() }
   expect press(edit app, "{right}M\r").contains("3 pieces went loose")
   expect layout(app.work.tray) == "4 | 5 1 2 3" and app.selected()?.piece.number == 2
+}
+
+test "the marker that's offered for removal is the one above the cursor" {
+  var app = App { work: worked_example() }
+  _ = press(edit app, "{down}M\r")
+  expect app.work.tray.markers == [10_000, 12_000]
 }
 
 test "a single missing millimeter is drawn, and a full run has none" {
@@ -101,6 +114,21 @@ test "a digit sends a piece to that run, if it fits" {
   expect press(edit app, "2").contains("150 mm missing")
   _ = press(edit app, "{left}0")
   expect layout(app.work.tray) == "1 2 3 | 5 | 4"
+}
+
+test "every digit has its own run" {
+  var app = App {
+    work: Restoration { tray: tray_of(List.filled_by(11, i => Depth(100 * i)), [[100]]) },
+  }
+
+  run = each(1..=9)
+  _ = press(edit app, "0{run}")
+  expect app.work.tray.pieces_in(run - 1).size == 1
+}
+
+test "a refusal is shown only until the next key" {
+  var app = App { work: worked_example() }
+  expect not press(edit app, "{down}{down}1f").contains("overfill")
 }
 
 test "confirmed pieces move and flip as one, whichever is selected" {
