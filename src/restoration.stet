@@ -53,13 +53,9 @@ pub fn Restoration.slots(self, lane: Size) -> List<Slot> {
     invariant slots.size == piece_count(blocks[..at]) and @begins_with(lane, slots)
 
     for index, piece in block.pieces {
-      invariant slots.size == piece_count(blocks[..at]) + index and @begins_with(lane, slots)
-
       place = Place { lane, block: at }
       fits_next = index + 1 < block.pieces.size
-      slot = Slot { piece, place, index, fits_next, range: ranges[slots.size] }
-      prove @has(slot)
-      slots.push(slot)
+      slots.push(Slot { piece, place, index, fits_next, range: ranges[slots.size] })
     }
   }
 

@@ -175,13 +175,7 @@ fn RockLog.shifts_to_try(self, upper: Sample, lower: Sample, slack: Size) -> Lis
     }
   }
 
-  prove shifts.has(0)
-  prove every shift in 1..=slack {
-    if has_edge(@intervals, upper.depth + shift) or has_edge(@intervals, lower.depth + shift) {
-      shifts.has(shift)
-    }
-  }
-
+  // Any other shift gives the same answer as the last crossing before it.
   prove every shift in 0..=slack { shifts.has(@last_crossing(upper, lower, shift)) }
   shifts
 }

@@ -114,11 +114,7 @@ pub fn Tray.total_missing(self) -> Int? {
   if @loose_lane() == 0 { return none }
 
   var total = 0
-  for run in 0..@loose_lane() {
-    invariant total + runs[..run].sum(blocks => core_in(blocks)) == @markers[run] - @markers[0]
-
-    total += @missing(run)
-  }
+  for run in 0..@loose_lane() { total += @missing(run) }
 
   total
 }

@@ -29,10 +29,8 @@ proof fn position_in_lane(blocks: [Block], block: Int, index: Int) {
     == core_in(blocks[..block]) + length_of(blocks[block].pieces[..index])
 
   spec above = blocks[..block].flat_map(each => each.pieces)
-  spec below = blocks[block + 1..].flat_map(each => each.pieces)
   flattened(blocks[..block])
   prove blocks == blocks[..block] + [blocks[block]] + blocks[block + 1..]
-  prove pieces == above + blocks[block].pieces + below
   prove pieces[..at] == above + blocks[block].pieces[..index]
 }
 
