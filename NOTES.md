@@ -16,6 +16,7 @@
 5. Rearranging the tray never loses, copies or alters a piece.
 6. A join is never called good when its ends or the log say otherwise.
 7. What I've saved comes back as I left it, and a file that can't be read is never overwritten.
+8. No two pieces have the same number.
 
 ## Other rules
 - A range runs from a piece's shallowest possible top to its deepest possible bottom.

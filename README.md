@@ -52,21 +52,39 @@ meeting at any depth where the join could be. A `!` marks a piece whose own ends
 | more | ✗ poor | ✗ poor | ✗ poor |
 
 ## What's proved
-- The pieces between two markers never total more than the distance between them, in any tray,
-  including one that's read from a file. A move is refused only if it would break that.
+Of every tray, including one that's read from a file:
+- The pieces between two markers never total more than the distance between them. A move or a
+  correction is refused exactly when it would break that, and then nothing changes.
+- No two pieces have the same number, and a new piece gets the lowest one that's free.
 - A run's missing length is exactly that distance less its pieces, and each of its pieces has a
-  range that's longer than the piece by exactly that much.
+  range that's longer than the piece by exactly that much. The total for all the runs is exact too.
 - If a run has the right pieces in the right order, each one's true depth is inside its range,
-  wherever the missing core was.
+  wherever the missing core was. A loose piece's range has just the depths at which it, and any that
+  are confirmed with it, lie between the first marker and the last.
 - Pieces with confirmed fits move whole and flip whole, and the same ends touch after a flip.
 - Moving, flipping, confirming, releasing and changing markers never lose, copy or resize a piece.
-- A join is good exactly when its angles are within 5° and the log's verdict is that it agrees.
+  Adding, correcting or removing one leaves the others alone.
+- A log entry replaces what the log says at its own depths, and at no others.
+- A join is good exactly when its angles are within 5°, and the log has its two rocks meeting at a
+  depth where the two pieces could touch. It conflicts with the log exactly when there's such a
+  depth, and the log has another rock at every one.
+- A piece's own two ends are compared with the log in the same way, at just the depths where it
+  could lie.
+- The check that's made of a file's tray and log accepts exactly those that keep their rules.
+
+The proofs stop at the tray, the log and what's worked out from them. They say what a call gives if
+it returns, and not that the program never panics.
 
 ## What's only tested
-- The log's verdict, against a model that has a rock for each millimeter, and the depths that it's
-  asked about.
-- The ranges of loose pieces, which run a piece ends up in when a marker changes, and that no two
-  pieces have the same number.
-- That each key asks for the right change, that undo takes it back, and that the screen, the file and
-  the CSV show the proved lengths and ranges.
-- Saving: reading back, damaged files, a failing disk, a power cut, a kill, and two copies at once.
+- That each key asks for the right change, and that undo and redo step through those changes.
+  Generated keys on generated trays are compared with a plain model, src/model.tests. That also
+  covers which run a piece ends up in when a marker changes, and in what order.
+- That end A is the upper one until a piece is flipped, which pieces are taken as neighbors, and the
+  whole table of grades below good.
+- Reading what's typed, and that a correction changes only the field that was retyped.
+- That the screen, the file and the CSV show the proved lengths, ranges and grades, and that the log
+  is drawn at the right depths. Nothing checks the colors.
+- Saving: that the JSON reads back as the same tray, damaged files, a failing disk, a power cut, a
+  kill, and a file that another program has changed.
+
+That each length, depth and angle is within its limits is checked at run time, as it's typed or read.
