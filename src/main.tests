@@ -4,6 +4,7 @@ import system { FakeDisk, FakeEnv, FakeLog, FakeStdin, FakeStdout }
 import tasks
 import unix { FakeTerminal }
 import extra/tui
+import ./restoration { Restoration }
 import ./samples { layout, worked_example }
 
 with Env = FakeEnv { vars: Map(), arguments: ["tray.json"] },
@@ -17,6 +18,11 @@ with Env = FakeEnv { vars: Map(), arguments: ["tray.json"] },
 const add_piece = "a215\rshale\r35\r\r90\r\x1b"
 
 fn saved_layout() -> Text { layout(storage.open("tray.json").0.tray) }
+
+// The tray that was printed because it couldn't be saved.
+fn printed_work() -> Restoration {
+  tray_file.decode(Stdout.out[Stdout.out.find_bytes("\{\n") else 0..])
+}
 
 // What the terminal shows now.
 fn screen() -> Text {
@@ -93,8 +99,36 @@ test "if another program changes the file, both its contents and her work are ke
 
   expect exit_code == 1 and Fs.files["tray.json"] == "shopping list"
   expect Log.lines.any(line => line.contains("another program has changed the file"))
-  printed = Stdout.out[Stdout.out.find_bytes("\{\n") else 0..]
-  expect layout(tray_file.decode(printed).tray) == "1' 2 3 | 4 | 5"
+  expect layout(printed_work().tray) == "1' 2 3 | 4 | 5"
+}
+
+// She adds a piece, which is saved. Then `meddle` runs, and she quits with no further change.
+fn quit_after(meddle: fn()) -> u8 {
+  Stdin.after(1s, add_piece)
+  Stdin.after(3s, "q")
+  (exit_code, _) = tasks.all(
+    () => main(),
+    () => {
+      _ = tasks.sleep(2s)
+      expect saved_layout() == "1"
+      meddle()
+    },
+  )
+
+  exit_code
+}
+
+test "if the file is removed after her last change, quitting saves it again" {
+  run_as_written()
+  expect quit_after(() => _ = Fs.files.swap_remove("tray.json")) == 0
+  expect saved_layout() == "1"
+}
+
+test "if the file is replaced after her last change, quitting prints her work" {
+  run_as_written()
+  theirs = each(tray_file.encode(worked_example()), "\{\n  \"markers_")
+  expect quit_after(() => Fs.files["tray.json"] = copy theirs.bytes) == 1
+  expect Fs.files["tray.json"] == theirs and layout(printed_work().tray) == "1"
 }
 
 test "a file that isn't a tray is left alone" {
