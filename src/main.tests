@@ -131,6 +131,74 @@ test "if the file is replaced after her last change, quitting prints her work" {
   expect Fs.files["tray.json"] == theirs and layout(printed_work().tray) == "1"
 }
 
+// What she does, and what happens to her file meanwhile.
+type Event = add | pause | remove_file | replace_file | fill_disk | free_disk
+type Events = List<Event> where it.size <= 10
+type Exit = quit | ctrl_c | sigterm
+
+// A pause is long enough for a save. The other events follow each other before there can be one.
+fn Event.duration(self) -> Duration {
+  if self is :pause { 1s } else { 100ms }
+}
+
+fn disturb_file(events: [Event], theirs: Str) {
+  // This is between her keys, and between the saves that they lead to.
+  _ = tasks.sleep(1010ms)
+  for event in events {
+    match event {
+      :add | :pause => {}
+      :remove_file => _ = Fs.files.swap_remove("tray.json")
+      :replace_file => Fs.files["tray.json"] = copy theirs.bytes
+      :fill_disk => Fs.free_bytes = 0
+      :free_disk => Fs.free_bytes = 1_000_000
+    }
+
+    _ = tasks.sleep(event.duration())
+  }
+}
+
+// Runs main through the events, and returns its exit code.
+fn run_through(events: [Event], exit: Exit, theirs: Str) -> u8 {
+  var time = 1s
+  for event in events {
+    if event is :add { Stdin.after(time, add_piece) }
+    time += event.duration()
+  }
+
+  match exit {
+    :quit => Stdin.after(time, "q")
+    :ctrl_c => Stdin.after(time, "\x03")
+    :sigterm => Signals.after(time, :term)
+  }
+
+  tasks.all(() => main(), () => disturb_file(events, theirs)).0
+}
+
+test "whatever happens to the file, her work ends up in it or is printed" (
+  events: Events,
+  exit: Exit,
+  is_theirs_a_tray: Bool,
+) {
+  run_as_written()
+  set_time_limit(120s)
+  theirs = if is_theirs_a_tray { tray_file.encode(worked_example()) } else { "" }
+  exit_code = run_through(events, exit, theirs)
+
+  added = events.count(event => event is :add)
+  is_replaced = events.last_where(event => event is :remove_file | :replace_file) == :replace_file
+  is_full = events.last_where(event => event is :fill_disk | :free_disk) == :fill_disk
+  if is_replaced { expect Fs.files["tray.json"] == theirs }
+
+  if added == 0 {
+    // She only looked, so there's nothing of hers to save or to warn about.
+    expect exit_code != 1 and Fs.files.has("tray.json") == is_replaced
+  } else {
+    kept = if exit_code == 1 { printed_work() } else { storage.open("tray.json").0 }
+    expect layout(kept.tray) == List.filled_by(added, i => "{i + 1}").join(" ")
+    if exit_code == 1 { expect is_replaced or is_full }
+  }
+}
+
 test "a file that isn't a tray is left alone" {
   run_as_written()
   Fs.files["tray.json"] = copy "shopping list".bytes
