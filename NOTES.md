@@ -39,3 +39,5 @@
 - Undo reaches back to when the program was started.
 - A save that fails is shown and tried again. If it still fails at the end, the tray is printed as
   JSON, and the exit code is 1. A file that another program has changed is never overwritten.
+- If she has changed anything, the file is read again at the end. If it's gone, it's saved again,
+  and if something else has taken its place, that counts as a save that failed.

@@ -85,6 +85,6 @@ it returns, and not that the program never panics.
 - That the screen, the file and the CSV show the proved lengths, ranges and grades, and that the log
   is drawn at the right depths. Nothing checks the colors.
 - Saving: that the JSON reads back as the same tray, damaged files, a failing disk, a power cut, a
-  kill, and a file that another program has changed.
+  kill, and a file that another program has changed or removed.
 
 That each length, depth and angle is within its limits is checked at run time, as it's typed or read.

@@ -64,7 +64,7 @@ fn restore(path: Path) -> u8 {
   }
 
   // The work is saved however the screen ended, even if a signal has canceled this task.
-  as_cleanup(() => state.storage.save(path, state.app.work)) catch e {
+  as_cleanup(() => state.storage.finish(path, state.app.work)) catch e {
     Console.print(tray_file.encode(state.app.work))
     return io.report(1, "coretray: can't save the tray, so it's printed above: {e}")
   }

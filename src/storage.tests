@@ -87,3 +87,13 @@ test "work that's already in the file isn't written again" {
   storage.save("tray.json", with_loose(1))
   expect Fs.changes_tried == changes
 }
+
+test "the last save accepts her tray in another layout, and needs no room on the disk" {
+  var storage = open("tray.json").1
+  storage.save("tray.json", with_loose(1))
+  contents = tray_file.encode(with_loose(1)).replace("\n", each("\n", "\r\n"))
+  io.save("tray.json", contents)
+  Fs.free_bytes = 0
+  storage.finish("tray.json", with_loose(1))
+  expect io.read_text("tray.json") == contents
+}
