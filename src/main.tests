@@ -220,3 +220,11 @@ test "--csv needs no terminal, but does need the file" {
   Fs.files["tray.json"] = tray_file.encode(worked_example()).into_bytes()
   expect main() == 0 and Stdout.out.contains("\n1,2,300,10.200,10.600,A,")
 }
+
+test "--csv fails if it can't print" {
+  run_as_written()
+  Env.arguments = ["--csv", "tray.json"]
+  Fs.files["tray.json"] = tray_file.encode(worked_example()).into_bytes()
+  Stdout.lost = true
+  expect main() == 1 and Log.lines.any(line => line.contains("can't print the report"))
+}

@@ -1,4 +1,4 @@
-import ./samples { tray_of, worked_example }
+import ./samples { layout, tray_of, worked_example }
 import ./tray { Place }
 
 test "order, direction, fits, markers and the log all come back" {
@@ -7,6 +7,19 @@ test "order, direction, fits, markers and the log all come back" {
   work.tray.flip(Place { lane: 0, block: 0 })
   expect decode(encode(work)) == work
   expect decode(encode(Restoration {})) == Restoration {}
+}
+
+const spilled: [u8] = embed "../examples/spilled.json"
+
+test "the example that README.md starts with opens, and is saved as it was written" {
+  work = decode(spilled)
+  expect work.tray.markers == [120_000, 121_500, 123_000] and work.log.intervals.size == 4
+  expect layout(work.tray) == "| | 1 2 3 4 5 6 7 8"
+  expect encode(work) == spilled
+}
+
+test "the example is refused wherever it's cut short" {
+  expect decode(spilled[..each(0..spilled.trim_end().size)]) fails Damaged { .. }
 }
 
 test "the file has each run's missing length, and every piece's range" {

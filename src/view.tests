@@ -107,6 +107,12 @@ test "a held piece passes over a run that has no room, and says so" {
   expect layout(app.work.tray) == "1 | |"
 }
 
+test "of several runs that have no room, the notice names the nearest" {
+  var app = App { work: Restoration { tray: tray_of([0, 150, 250], [[], [], [200]]) } }
+  expect press(edit app, "{down}{down} {up}").contains("overfill run 2 by 100 mm")
+  expect layout(app.work.tray) == "| | 1"
+}
+
 test "a digit sends a piece to that run, if it fits" {
   var app = App { work: worked_example() }
   expect press(edit app, "{down}{down}1").contains("overfill the run by 150 mm")
