@@ -7,6 +7,23 @@
   as one. Such a join is still graded.
 - **Should the log narrow the depth ranges?** We say no. A log can be wrong, so it only grades.
 - **Are 5° and 15° the right limits for a grade?** They're our guess, and are set in src/grade.stet.
+- **Should she say where a new marker goes among a run's pieces?** We keep as many above it as fit,
+  and don't say that it's a guess. So removing the example's 121.5 m marker and adding 121.51 can
+  take piece 7 into run 1, with a range that misses its true depth. We could ask, or let her edit a
+  marker's depth.
+- **Should confirmed pieces be compared with the log as one?** We compare each join by itself. So a
+  100 mm piece of coal that's confirmed between two other rocks has two good joins, though the log
+  has 500 mm of coal there. Comparing the whole block would warn her, and would be closer to rule 6.
+- **How far may a logged contact be off?** We allow nothing. In a complete run, a true join that's
+  measured 1 mm from the log's contact is poor. We could allow a few millimeters.
+- **Should a loose piece's range leave out runs that have no room for it?** We say no, since what's
+  in them may be wrong. So two loose pieces can have a good join at a depth in a complete run.
+- **Where should work go that can't be saved?** We print it at the end, so it's lost if she closes
+  the terminal and doesn't quit. A second file would keep it, but the program may only write FILE.
+- **Should a rock's name keep its spelling?** We keep just the form that's compared, so "Weißstein"
+  is saved as "weissstein", and "ψαμμίτης" as "ψαμμίτησ". We could keep what was typed beside it.
+- **Do trays have more than seven rocks?** The eighth has the first one's pattern, and only color
+  tells them apart. The legend is one line, which holds about six. Both could be larger.
 
 ## Rules that must always hold
 1. The pieces between two markers never total more than the distance between them.
@@ -32,10 +49,12 @@
   If they don't fit there, the first of them goes loose, with any that are confirmed with it.
 - Removing a marker joins its two runs. If it's the first or the last, its run's pieces go loose.
 - A new log interval replaces whatever it overlaps, and one with no rock erases it.
-- Rock names are free text, and are kept in lower case, even if they come from a file that was
-  written by hand. A file with a blank one is refused.
+- Rock names are free text, and are kept in lower case, with ß as ss and ς as σ, even if they come
+  from a file that was written by hand. A file with a blank one is refused.
 - A new piece gets the lowest number that isn't in use.
 - Distances are whole millimeters, and depths are from 0 to 99999.999 m.
+- The file is written only after a change. Until then, one that was edited by hand keeps its old
+  ranges, though the screen and the CSV have the new ones.
 - Undo reaches back to when the program was started.
 - A save that fails is shown and tried again. If it still fails at the end, the tray is printed as
   JSON, and the exit code is 1. A file that another program has changed is never overwritten.

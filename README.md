@@ -72,6 +72,10 @@ Of every tray, including one that's read from a file:
   could lie.
 - The check that's made of a file's tray and log accepts exactly those that keep their rules.
 
+Each join and each piece is compared with the log by itself, even if its fits are confirmed. So good
+joins don't prove that a whole run matches the log. For a loose piece, "could lie" and "could touch"
+include runs that are already full.
+
 The proofs stop at the tray, the log and what's worked out from them. They say what a call gives if
 it returns, and not that the program never panics.
 

@@ -1,4 +1,4 @@
-// How rocks and grades are drawn. Each has a pattern or a mark, so none depends on color.
+// How rocks and grades are drawn. The grades and the first seven rocks differ even without color.
 import extra/tui { Color, Run, Style }
 import ./grade { Grade }
 import ./restoration { Restoration }
