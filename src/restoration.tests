@@ -1,11 +1,15 @@
 import ./grade { Grade }
+import ./measure { Length }
+import ./piece { Shape }
 import ./rock_log { Span }
-import ./samples { tray_of, worked_example }
+import ./samples { cut, one_run, tray_of, worked_example }
 
 fn grades(work: Restoration, lane: Size) -> List<Grade> {
   slots = work.slots(lane)
   List.filled_by(slots.size - 1, i => work.join(slots[i], slots[i + 1]).grade())
 }
+
+fn verdicts(work: Restoration) -> List<Verdict> { work.slots(0).map(slot => work.verdict(slot)) }
 
 test "pieces in their true order agree with each other and the log" {
   work = worked_example()
@@ -79,4 +83,27 @@ test "the log says nothing about a join that has no possible depth" {
   work.log.record(Span { top: 0, bottom: 1000 }, "shale")
   slots = work.slots(work.tray.loose_lane())
   expect work.join(slots[0], slots[1]).log == :unlogged
+}
+
+fn shale_over_coal(shapes: [Shape]) -> Restoration {
+  one_run(11_000, [("shale", 10_500), ("coal", 11_000)], shapes)
+}
+
+test "a break may be up to 10 mm from the logged contact" {
+  (shale, grade, expected): (Length, Grade, List<Verdict>) = each(
+    (501, :good, [:agrees, :agrees]),
+    (510, :good, [:agrees, :agrees]),
+    (490, :good, [:agrees, :agrees]),
+    (511, :poor, [:conflicts, :agrees]),
+    (489, :poor, [:agrees, :conflicts]),
+  )
+  work = shale_over_coal([cut(shale, "shale", "shale"), cut(1000 - shale, "coal", "coal")])
+  expect grades(work, 0) == [grade] and verdicts(work) == expected
+  expect work.slots(0)[0].range == Range { top: 10_000, bottom: 10_000 + shale }
+  expect work.tray.missing(0) == 0
+}
+
+test "a contact that's upside down conflicts, though each rock is within 10 mm of the join" {
+  work = shale_over_coal([cut(500, "coal", "coal"), cut(500, "shale", "shale")])
+  expect grades(work, 0) == [:poor] and verdicts(work) == [:conflicts, :conflicts]
 }

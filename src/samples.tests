@@ -1,6 +1,6 @@
 // Trays for the tests of several modules.
 import ./measure { Depth, Length }
-import ./piece { End, Shape }
+import ./piece { End, Rock, Shape }
 import ./restoration { Restoration }
 import ./rock_log { Span }
 import ./tray { Place, Tray }
@@ -43,6 +43,26 @@ pub fn worked_example() -> Restoration {
 
   work.log.record(Span { top: 10_000, bottom: 10_400 }, "sandstone")
   work.log.record(Span { top: 10_400, bottom: 12_000 }, "shale")
+  work
+}
+
+// A piece with these rocks at its top and its bottom. Every such piece's angles fit every other's.
+pub fn cut(length: Length, top: Rock, bottom: Rock) -> Shape {
+  Shape { length, a: End { rock: top, angle: 40 }, b: End { rock: bottom, angle: 40 } }
+}
+
+// One run from 10 m down, with these pieces in it. Each bed is logged from the one above it, down
+// to its own depth.
+pub fn one_run(bottom: Depth, beds: [(Rock, Depth)], shapes: [Shape]) -> Restoration {
+  var work = Restoration { tray: tray_of([10_000, bottom], [shapes.map(shape => shape.length)]) }
+  for block, shape in shapes { work.tray.correct(Place { lane: 0, block }, 0, shape) }
+
+  var top: Depth = 10_000
+  for (rock, base) in beds {
+    work.log.record(Span { top, bottom: base }, rock)
+    top = base
+  }
+
   work
 }
 
