@@ -3,7 +3,7 @@ import ./depths { Range, piece_count }
 import ./grade { Join }
 import ./measure { Depth }
 import ./piece { Piece }
-import ./rock_log { RockLog, Sample, Verdict }
+import ./rock_log { Feature, RockLog, Sample, Verdict }
 import ./tray { Place, Tray }
 
 // All that's saved, and all that undo restores.
@@ -64,19 +64,23 @@ pub fn Restoration.slots(self, lane: Size) -> List<Slot> {
 
 // Whether the log has this piece's two rocks, the right way up, anywhere in its range.
 pub fn Restoration.verdict(self, slot: Slot) -> Verdict {
-  // These are the piece's first millimeter and its last, if its top were at depth 0.
-  spec top_end = Sample { rock: slot.piece.top().rock, depth: 0 }
-  spec bottom_end = Sample { rock: slot.piece.bottom().rock, depth: slot.piece.shape.length - 1 }
+  spec top_end = Feature.end(slot.piece.top().rock)
+  spec bottom_end = Feature.end(slot.piece.bottom().rock)
+  spec last = slot.piece.shape.length - 1
   claim if @has(slot) {
     (result is :agrees) == any depth: Int {
-      @can_lie_at(slot, depth) and @log.verdict_at(top_end, bottom_end, depth) is :agrees
+      @can_lie_at(slot, depth)
+        and @log.agrees(top_end, depth)
+        and @log.agrees(bottom_end, depth + last)
     }
   }
 
   claim if @has(slot) {
     (result is :conflicts)
       == (slot.range is not none and every depth: Int {
-        if @can_lie_at(slot, depth) { @log.verdict_at(top_end, bottom_end, depth) is :conflicts }
+        if @can_lie_at(slot, depth) {
+          @log.conflicts(top_end, depth) or @log.conflicts(bottom_end, depth + last)
+        }
       })
   }
 
@@ -100,21 +104,17 @@ pub spec fn Restoration.can_meet_at(self, upper: Slot, lower: Slot, depth: Int) 
 pub fn Restoration.join(self, upper: Slot, lower: Slot) -> Join {
   claim result.upper == upper.piece.bottom() and result.lower == lower.piece.top()
 
-  // These are the millimeters on each side of the join, if it were at depth 0.
-  spec upper_end = Sample { rock: upper.piece.bottom().rock, depth: -1 }
-  spec lower_end = Sample { rock: lower.piece.top().rock, depth: 0 }
+  spec feature = Feature.join(upper.piece.bottom().rock, lower.piece.top().rock)
   claim if @has(upper) and @has(lower) {
     (result.log is :agrees) == any depth: Int {
-      @can_meet_at(upper, lower, depth) and @log.verdict_at(upper_end, lower_end, depth) is :agrees
+      @can_meet_at(upper, lower, depth) and @log.agrees(feature, depth)
     }
   }
 
   claim if @has(upper) and @has(lower) {
     (result.log is :conflicts)
       == ((any depth: Int { @can_meet_at(upper, lower, depth) }) and every depth: Int {
-        if @can_meet_at(upper, lower, depth) {
-          @log.verdict_at(upper_end, lower_end, depth) is :conflicts
-        }
+        if @can_meet_at(upper, lower, depth) { @log.conflicts(feature, depth) }
       })
   }
 
@@ -147,8 +147,8 @@ fn Restoration.meeting_depths(self, upper: Slot, lower: Slot) -> Range? {
   if top <= bottom { Range { top, bottom } } else { none }
 }
 
-// A join is good exactly when its angles are within 5°, and the log has its two rocks meeting at a
-// depth where the pieces could have touched.
+// A join is good exactly when its angles are within 5°, and the log has its two rocks meeting
+// within 10 mm of a depth where the pieces could have touched.
 pub proof fn good_means_logged(work: Restoration, upper: Slot, lower: Slot) {
   require work.has(upper), work.has(lower)
 
@@ -157,9 +157,9 @@ pub proof fn good_means_logged(work: Restoration, upper: Slot, lower: Slot) {
   claim if work.join(upper, lower) returns join {
     (join.grade() is :good)
       == (-5 <= above.angle - below.angle <= 5 and any depth: Int {
-        work.can_meet_at(upper, lower, depth)
-          and work.log.shows(above.rock, depth - 1)
-          and work.log.shows(below.rock, depth)
+        work.can_meet_at(upper, lower, depth) and any near in depth - 10..=depth + 10 {
+          work.log.shows(above.rock, near - 1) and work.log.shows(below.rock, near)
+        }
       })
   }
 }

@@ -111,6 +111,34 @@ pub fn RockLog.rock_at(self, depth: Int) -> Str? {
 // `unlogged` means that the log doesn't confirm the rocks, but has a gap where they could be.
 pub type Verdict = agrees | unlogged | conflicts
 
+// What's seen in the core: the rock at a piece's end, or the upper and lower rocks at a join.
+pub type Feature = end(Str) | join(Str, Str)
+
+// Whether the log has a feature at this very depth. An end is the millimeter below its depth, and a
+// join has a millimeter on each side.
+pub spec fn RockLog.has(self, feature: Feature, depth: Int) -> Bool {
+  match feature {
+    :end(rock) => @shows(rock, depth)
+    :join(upper, lower) => @shows(upper, depth - 1) and @shows(lower, depth)
+  }
+}
+
+// Whether it has another rock there.
+pub spec fn RockLog.has_other(self, feature: Feature, depth: Int) -> Bool {
+  match feature {
+    :end(rock) => @rules_out(rock, depth)
+    :join(upper, lower) => @rules_out(upper, depth - 1) or @rules_out(lower, depth)
+  }
+}
+
+pub spec fn RockLog.agrees(self, feature: Feature, depth: Int) -> Bool {
+  any near in depth - 10..=depth + 10 { @has(feature, near) }
+}
+
+pub spec fn RockLog.conflicts(self, feature: Feature, depth: Int) -> Bool {
+  not @agrees(feature, depth) and @has_other(feature, depth)
+}
+
 // A rock that's seen in the core, and the shallowest millimeter that it could be in.
 pub data Sample { rock: Str, depth: Int }
 
