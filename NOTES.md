@@ -14,8 +14,6 @@
 - **Should confirmed pieces be compared with the log as one?** We compare each join by itself. So a
   100 mm piece of coal that's confirmed between two other rocks has two good joins, though the log
   has 500 mm of coal there. Comparing the whole block would warn her, and would be closer to rule 6.
-- **How far may a logged contact be off?** We allow nothing. In a complete run, a true join that's
-  measured 1 mm from the log's contact is poor. We could allow a few millimeters.
 - **Should a loose piece's range leave out runs that have no room for it?** We say no, since what's
   in them may be wrong. So two loose pieces can have a good join at a depth in a complete run.
 - **Where should work go that can't be saved?** We print it at the end, so it's lost if she closes
@@ -31,7 +29,7 @@
 3. If the order is right, a piece's true depth is inside its range, wherever the missing core was.
 4. Pieces that I've confirmed as fitting move and flip as one, until I release them.
 5. Rearranging the tray never loses, copies or alters a piece.
-6. A join is never called good when its ends or the log say otherwise.
+6. A join is never called good when its ends or the log say otherwise by more than the allowance.
 7. What I've saved comes back as I left it, and a file that can't be read is never overwritten.
 8. No two pieces have the same number.
 

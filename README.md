@@ -45,6 +45,11 @@ In the example, press `↓` `↓` to reach the loose pieces, and `1` to send the
 A join is graded by how far apart its two angles are, and by whether the log has those two rocks
 meeting at any depth where the join could be. A `!` marks a piece whose own ends conflict with the log.
 
+The log is allowed to be 10 mm off. A join agrees with it if it has the upper rock directly over the
+lower one within 10 mm of the join, and an end agrees if it has that rock within 10 mm of the end's
+own millimeter. Each has its own allowance. One that doesn't agree conflicts if the log has another
+rock at its very depth, and otherwise the log can't say. The allowance changes no range or length.
+
 | Angles differ by | The log agrees | The log can't say | The log conflicts |
 |-|-|-|-|
 | up to 5° | ✓ good | ~ fair, or ? weak if the rocks differ | ✗ poor |
@@ -65,9 +70,9 @@ Of every tray, including one that's read from a file:
 - Moving, flipping, confirming, releasing and changing markers never lose, copy or resize a piece.
   Adding, correcting or removing one leaves the others alone.
 - A log entry replaces what the log says at its own depths, and at no others.
-- A join is good exactly when its angles are within 5°, and the log has its two rocks meeting at a
-  depth where the two pieces could touch. It conflicts with the log exactly when there's such a
-  depth, and the log has another rock at every one.
+- A join is good exactly when its angles are within 5°, and the log has its two rocks meeting within
+  10 mm of a depth where the two pieces could touch. It conflicts with the log exactly when there's
+  such a depth, and it conflicts at every one.
 - A piece's own two ends are compared with the log in the same way, at just the depths where it
   could lie.
 - The check that's made of a file's tray and log accepts exactly those that keep their rules.

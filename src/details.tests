@@ -1,7 +1,8 @@
 import ./measure { Depth, Length }
 import ./rock_log { Span }
-import ./samples { tray_of, worked_example }
+import ./samples { cut, tray_of, worked_example }
 import ./screens { down, press }
+import ./tray { Place }
 
 // The lines about the selected piece, from the one that begins with `title`.
 fn details(work: Restoration, keys: Str, title: Str, count: Size) -> Text {
@@ -34,10 +35,11 @@ test "a piece's lines have its range, both joins, and only the log that it could
   var work = worked_example()
   work.log.record(Span { top: 10_000, bottom: 10_500 }, "sandstone")
   work.log.record(Span { top: 11_000, bottom: 11_001 }, "coal")
+  work.tray.correct(Place { lane: 1, block: 0 }, 0, cut(600, "chalk", "chalk"))
   expect details(work, "g2\rcg3\r", "Piece", 4) == """
     Piece 3  400 mm, end A up, within 10.500–11.000 m (100 mm of play)
     Top      ~ fair  shale 60° fits 2's shale 70°, log agrees
-    Bottom   ✗ poor  shale 33° meets 4's shale 30°, log conflicts
+    Bottom   ✗ poor  shale 33° meets 4's chalk 40°, log conflicts
     Log      agrees  10.500–11.000 m shale
     """
 }

@@ -3,6 +3,7 @@ import ./depths { Range, piece_count }
 import ./grade { Join }
 import ./measure { Depth }
 import ./piece { Piece }
+import ./positions { Positions }
 import ./rock_log { Feature, RockLog, Sample, Verdict }
 import ./tray { Place, Tray }
 
@@ -86,11 +87,12 @@ pub fn Restoration.verdict(self, slot: Slot) -> Verdict {
 
   range = slot.range else return :unlogged
   (top, bottom, length) = (slot.piece.top(), slot.piece.bottom(), slot.piece.shape.length)
-  @log.verdict(
-    Sample { rock: top.rock, depth: range.top },
-    Sample { rock: bottom.rock, depth: range.top + length - 1 },
-    range.bottom - range.top - length,
-  )
+  ends = [
+    Sample { feature: :end(top.rock), offset: 0 },
+    Sample { feature: :end(bottom.rock), offset: length - 1 },
+  ]
+
+  @log.verdict(ends, Positions.between(range.top, range.bottom - length))
 }
 
 // Whether two pieces could have touched at this depth.
@@ -120,11 +122,9 @@ pub fn Restoration.join(self, upper: Slot, lower: Slot) -> Join {
 
   (above, below) = (upper.piece.bottom(), lower.piece.top())
   log: Verdict = if @meeting_depths(upper, lower) is some(depths) {
-    @log.verdict(
-      Sample { rock: above.rock, depth: depths.top - 1 },
-      Sample { rock: below.rock, depth: depths.top },
-      depths.bottom - depths.top,
-    )
+    prove if @has(upper) and @has(lower) { @can_meet_at(upper, lower, depths.top) }
+    sample = Sample { feature: :join(above.rock, below.rock), offset: 0 }
+    @log.verdict([sample], Positions.between(depths.top, depths.bottom))
   } else {
     :unlogged
   }

@@ -31,14 +31,16 @@ test "ends that match perfectly are poor at a depth where the log has another ro
   expect grades(work, 0)[1] == :poor
 }
 
-test "a join across a marker is compared with the log at that marker only" {
+test "a join across a marker is compared with the log within 10 mm of that marker only" {
   var work = worked_example()
   (upper, lower) = (work.slots(0)[2], work.slots(1)[0])
   expect work.slot_above(1) == upper and work.slot_below(0) == lower
   expect work.join(upper, lower).grade() == :good
 
-  work.log.record(Span { top: each(10_999, 11_000), bottom: 11_001 }, "coal")
-  expect work.join(upper, lower).grade() == :poor
+  (top, bottom, expected) =
+    each((10_990, 11_010, Grade.poor), (10_991, 11_010, Grade.good), (10_990, 11_009, Grade.good))
+  work.log.record(Span { top, bottom }, "coal")
+  expect work.join(upper, lower).grade() == expected
 }
 
 test "loose pieces aren't the neighbors of any run" {
@@ -47,14 +49,15 @@ test "loose pieces aren't the neighbors of any run" {
   expect work.slot_above(2) is none and work.slot_below(2) is none
 }
 
-test "a piece reaches exactly as far as the missing length lets it" {
+test "a piece reaches exactly as far as the missing length lets it, and each end 10 mm more" {
   // The piece's top can be from 100 to 150 mm down, and the log has shale only at these depths.
   (top, bottom, expected) = each(
-    (99, 199, Verdict.conflicts),
-    (100, 200, Verdict.agrees),
-    (150, 250, Verdict.agrees),
-    (151, 251, Verdict.conflicts),
-    (120, 219, Verdict.conflicts),
+    (89, 189, Verdict.conflicts),
+    (90, 190, Verdict.agrees),
+    (160, 260, Verdict.agrees),
+    (161, 261, Verdict.conflicts),
+    (120, 199, Verdict.conflicts),
+    (120, 200, Verdict.agrees),
   )
   var work = Restoration { tray: tray_of([0, 350], [[100, 100, 100]]) }
   work.log.record(Span { top: 0, bottom: 350 }, "coal")
@@ -62,13 +65,13 @@ test "a piece reaches exactly as far as the missing length lets it" {
   expect work.verdict(work.slots(0)[1]) == expected
 }
 
-test "a join reaches exactly as far as the missing length lets it" {
+test "a join reaches exactly as far as the missing length lets it, and 10 mm more" {
   // The join can be from 100 to 150 mm down, and needs shale on both sides.
   (top, bottom, expected) = each(
-    (0, 100, Verdict.conflicts),
-    (0, 101, Verdict.agrees),
-    (149, 250, Verdict.agrees),
-    (150, 250, Verdict.conflicts),
+    (0, 90, Verdict.conflicts),
+    (0, 91, Verdict.agrees),
+    (159, 250, Verdict.agrees),
+    (160, 250, Verdict.conflicts),
   )
   var work = Restoration { tray: tray_of([0, 250], [[100, 100]]) }
   work.log.record(Span { top: 0, bottom: 250 }, "coal")

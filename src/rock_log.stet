@@ -1,6 +1,11 @@
 // The original log, which says what rock was found at each depth when the core was drilled.
 import ./measure { Depth }
 import ./piece { Rock }
+import ./positions { Positions, Stretch }
+
+// A log is written to the centimeter, so an end or a join may be this many millimeters from where
+// it's logged.
+const allowance = 10
 
 pub data Span { top: Depth, bottom: Depth } where top < bottom
 
@@ -104,8 +109,13 @@ pub fn RockLog.rock_at(self, depth: Int) -> Str? {
     every each in @intervals { not each.span.top <= depth < each.span.bottom }
   }
 
-  interval = try @intervals.get(@intervals.partition_point(each => each.span.bottom <= depth))
+  interval = try @interval_from(depth)
   if interval.span.top <= depth { interval.rock } else { none }
+}
+
+// The interval at this depth, or else the next one down.
+fn RockLog.interval_from(self, depth: Int) -> read Interval? {
+  @intervals.get(@intervals.partition_point(each => each.span.bottom <= depth))
 }
 
 // `unlogged` means that the log doesn't confirm the rocks, but has a gap where they could be.
@@ -131,114 +141,166 @@ pub spec fn RockLog.has_other(self, feature: Feature, depth: Int) -> Bool {
   }
 }
 
+// Each end and each join is allowed 10 mm either way.
 pub spec fn RockLog.agrees(self, feature: Feature, depth: Int) -> Bool {
   any near in depth - 10..=depth + 10 { @has(feature, near) }
 }
 
+// One that doesn't agree is judged at its very depth.
 pub spec fn RockLog.conflicts(self, feature: Feature, depth: Int) -> Bool {
   not @agrees(feature, depth) and @has_other(feature, depth)
 }
 
-// A rock that's seen in the core, and the shallowest millimeter that it could be in.
-pub data Sample { rock: Str, depth: Int }
+// A feature, and how far it is below the top of the core that it's part of.
+pub data Sample { feature: Feature, offset: Int }
 
-// What the log says of two samples that have both slid down by `shift`.
-pub spec fn RockLog.verdict_at(self, upper: Sample, lower: Sample, shift: Int) -> Verdict {
-  (first, second) = (upper.depth + shift, lower.depth + shift)
-  if @shows(upper.rock, first) and @shows(lower.rock, second) {
-    :agrees
-  } else if @rules_out(upper.rock, first) or @rules_out(lower.rock, second) {
-    :conflicts
-  } else {
-    :unlogged
+// What each sample has to do, for a position to be kept.
+type Demand = agree | not_conflict
+
+spec fn RockLog.meets(self, demand: Demand, sample: Sample, top: Int) -> Bool {
+  match demand {
+    :agree => @agrees(sample.feature, top + sample.offset)
+    :not_conflict => not @conflicts(sample.feature, top + sample.offset)
   }
 }
 
-// Compares the log with two samples that can slide down together by up to `slack`. The best
+// Compares the log with samples that lie at one position together, which is any of `tops`. The best
 // position decides.
-pub fn RockLog.verdict(self, upper: Sample, lower: Sample, slack: Size) -> Verdict {
-  claim (result is :agrees)
-    == any shift in 0..=slack { @verdict_at(upper, lower, shift) is :agrees }
-  claim (result is :conflicts)
-    == every shift in 0..=slack { @verdict_at(upper, lower, shift) is :conflicts }
+pub fn RockLog.verdict(self, samples: [Sample], tops: Positions) -> Verdict {
+  claim (result is :agrees) == any top: Int {
+    tops.has(top) and every each in samples { @agrees(each.feature, top + each.offset) }
+  }
 
-  shifts = @shifts_to_try(upper, lower, slack)
-  verdicts = shifts.map(shift => @compare_both(upper, lower, shift))
-  if verdicts.has(:agrees) {
+  claim (result is :conflicts) == every top: Int {
+    if tops.has(top) {
+      any each in samples { @conflicts(each.feature, top + each.offset) }
+    }
+  }
+
+  if not @keep(:agree, samples, tops).is_empty() {
     :agrees
-  } else if verdicts.has(:unlogged) {
+  } else if not @keep(:not_conflict, samples, tops).is_empty() {
     :unlogged
   } else {
     :conflicts
   }
 }
 
-spec fn has_edge(intervals: [Interval], depth: Int) -> Bool {
-  any each in intervals { each.span.top == depth or each.span.bottom == depth }
-}
-
-// A few shifts that between them give every answer, since that only changes where a sample crosses
-// the edge of an interval.
-fn RockLog.shifts_to_try(self, upper: Sample, lower: Sample, slack: Size) -> List<Int> {
-  claim every shift in result { 0 <= shift <= slack }
-  claim every shift in 0..=slack {
-    any tried in result {
-      @verdict_at(upper, lower, tried) == @verdict_at(upper, lower, shift)
-    }
+// The positions at which every sample meets the demand.
+fn RockLog.keep(self, demand: Demand, samples: [Sample], tops: Positions) -> Positions {
+  claim every top: Int {
+    result.has(top) == (tops.has(top) and every each in samples { @meets(demand, each, top) })
   }
 
-  var shifts: List<Int> = [0]
-  for at, interval in @intervals {
-    invariant every shift in 1..=slack {
-      if has_edge(@intervals[..at], upper.depth + shift)
-          or has_edge(@intervals[..at], lower.depth + shift) {
-        shifts.has(shift)
-      }
+  var kept = copy tops
+  for at, sample in samples {
+    invariant every top: Int {
+      kept.has(top) == (tops.has(top) and every each in samples[..at] { @meets(demand, each, top) })
     }
 
-    for edge in [interval.span.top, interval.span.bottom] {
-      for shift in [edge - upper.depth, edge - lower.depth] {
-        if 0 < shift <= slack { shifts.push(shift) }
-      }
+    kept = @narrow(demand, sample, kept)
+  }
+
+  kept
+}
+
+fn RockLog.narrow(self, demand: Demand, sample: Sample, tops: Positions) -> Positions {
+  claim every top: Int {
+    result.has(top) == (tops.has(top) and @meets(demand, sample, top))
+  }
+
+  var kept = Positions.new()
+  for at, stretch in tops.stretches {
+    invariant every top: Int {
+      kept.has(top) == (positions.covers(tops.stretches[..at], top) and @meets(demand, sample, top))
+    }
+
+    @scan(demand, sample, stretch, edit kept)
+  }
+
+  kept
+}
+
+// Adds the positions in a stretch that meet the demand. It reads the log a bed at a time, from just
+// above the stretch to just below it.
+fn RockLog.scan(self, demand: Demand, sample: Sample, tops: Stretch, edit kept: Positions) {
+  claim every top: Int {
+    kept.has(top)
+      == ((old kept).has(top) or (tops.first <= top <= tops.last and @meets(demand, sample, top)))
+  }
+
+  (feature, offset) = (sample.feature, sample.offset)
+  end = tops.last + offset + allowance
+  var depth = tops.first + offset - allowance
+  while depth <= end {
+    invariant every top: Int {
+      kept.has(top)
+        == ((old kept).has(top)
+          or (tops.first <= top <= tops.last
+            and @meets_above(depth, demand, feature, top + offset)))
+    }
+
+    reading = @read_feature(feature, depth, end)
+    (first, last) = (depth - offset, reading.last - offset)
+    if reading.verdict is :agrees {
+      kept.add(max(first - allowance, tops.first), min(last + allowance, tops.last))
+    } else if reading.verdict is :unlogged and demand is :not_conflict {
+      kept.add(max(first, tops.first), min(last, tops.last))
+    }
+
+    depth = reading.last + 1
+  }
+}
+
+// Whether what the log has above `limit` is enough for a feature to meet the demand at this depth.
+spec fn RockLog.meets_above(
+  self,
+  limit: Int,
+  demand: Demand,
+  feature: Feature,
+  depth: Int,
+) -> Bool {
+  (any near in depth - 10..=depth + 10 { near < limit and @has(feature, near) })
+    or (demand is :not_conflict and depth < limit and not @has_other(feature, depth))
+}
+
+// What the log says at a depth with no allowance, and the last depth down to which that holds.
+data Reading { verdict: Verdict, last: Int }
+
+fn RockLog.read_feature(self, feature: Feature, depth: Int, end: Int) -> Reading {
+  require depth <= end
+
+  claim depth <= result.last <= end
+  claim every at in depth..=result.last {
+    @has(feature, at) == (result.verdict is :agrees)
+      and @has_other(feature, at) == (result.verdict is :conflicts)
+  }
+
+  match feature {
+    :end(rock) => @read_rock(rock, depth, end)
+    :join(upper, lower) => {
+      (above, below) = (@read_rock(upper, depth - 1, end - 1), @read_rock(lower, depth, end))
+      Reading { verdict: both(above.verdict, below.verdict), last: min(above.last + 1, below.last) }
     }
   }
-
-  // Any other shift gives the same answer as the last crossing before it.
-  prove every shift in 0..=slack { shifts.has(@last_crossing(upper, lower, shift)) }
-  shifts
 }
 
-// The last shift, up to this one, at which a sample crossed an edge.
-spec fn RockLog.last_crossing(self, upper: Sample, lower: Sample, shift: Int) -> Int {
-  decreases shift
-  claim if shift >= 0 {
-    0 <= result <= shift and @verdict_at(upper, lower, result) == @verdict_at(upper, lower, shift)
+fn RockLog.read_rock(self, rock: Str, depth: Int, end: Int) -> Reading {
+  require depth <= end
+
+  claim depth <= result.last <= end
+  claim every at in depth..=result.last {
+    @shows(rock, at) == (result.verdict is :agrees)
+      and @rules_out(rock, at) == (result.verdict is :conflicts)
   }
 
-  claim result == 0
-    or has_edge(@intervals, upper.depth + result)
-    or has_edge(@intervals, lower.depth + result)
-
-  if shift <= 0 { return 0 }
-  if has_edge(@intervals, upper.depth + shift) or has_edge(@intervals, lower.depth + shift) {
-    return shift
+  interval = @interval_from(depth) else return Reading { verdict: :unlogged, last: end }
+  if depth < interval.span.top {
+    return Reading { verdict: :unlogged, last: min(interval.span.top - 1, end) }
   }
 
-  @last_crossing(upper, lower, shift - 1)
-}
-
-fn RockLog.compare_both(self, upper: Sample, lower: Sample, shift: Int) -> Verdict {
-  claim result == @verdict_at(upper, lower, shift)
-
-  both(@compare(upper, shift), @compare(lower, shift))
-}
-
-fn RockLog.compare(self, sample: Sample, shift: Int) -> Verdict {
-  claim (result is :agrees) == @shows(sample.rock, sample.depth + shift)
-  claim (result is :conflicts) == @rules_out(sample.rock, sample.depth + shift)
-
-  logged = @rock_at(sample.depth + shift) else return :unlogged
-  if logged == sample.rock { :agrees } else { :conflicts }
+  verdict: Verdict = if interval.rock == rock { :agrees } else { :conflicts }
+  Reading { verdict, last: min(interval.span.bottom - 1, end) }
 }
 
 table both(upper: Verdict, lower: Verdict) -> Verdict {

@@ -13,21 +13,46 @@ test "a new interval replaces the part of the log that it covers" {
     == ["0-400 sandstone", "400-500 coal", "500-900 sandstone", "1100-2000 shale"]
 }
 
-test "a contact is found only if the missing length lets the samples reach it" {
-  (upper, lower) = (Sample { rock: "sandstone", depth: 899 }, Sample { rock: "shale", depth: 900 })
-  expect sandstone_over_shale().verdict(upper, lower, 99) == :conflicts
-  expect sandstone_over_shale().verdict(upper, lower, 100) == :agrees
+test "a contact is found only if the missing length lets a join come within 10 mm of it" {
+  join = [Sample { feature: :join("sandstone", "shale"), offset: 900 }]
+  expect sandstone_over_shale().verdict(join, Positions.between(0, 89)) == :conflicts
+  expect sandstone_over_shale().verdict(join, Positions.between(0, 90)) == :agrees
 }
 
 // With few depths and rocks, generated intervals often touch and overlap.
-type Small = Int where 0 <= it <= 12
+type Small = Int where 0 <= it <= 40
 type Kind = coal | shale
 data Entry { top: Small, length: Small, kind: Kind? }
 
+// It's an end if there's no rock above it.
+data Seen { above: Kind?, kind: Kind, offset: Small }
+
+fn Seen.sample(self) -> Sample {
+  feature: Feature = if @above is some(upper) {
+    :join(upper.name, @kind.name)
+  } else {
+    :end(@kind.name)
+  }
+
+  Sample { feature, offset: @offset }
+}
+
+fn Seen.judged(self, model: Map<Int, Kind>, top: Int) -> Verdict {
+  depth = top + @offset
+  for near in depth - 10..=depth + 10 {
+    if model.get(near) == @kind and (@above is none or model.get(near - 1) == @above) {
+      return :agrees
+    }
+  }
+
+  if (model.get(depth) else @kind) != @kind { return :conflicts }
+  if @above is some(upper) and (model.get(depth - 1) else upper) != upper { return :conflicts }
+  :unlogged
+}
+
 test "the log agrees with a model that has a rock for each millimeter" (
   entries: List<Entry>,
-  upper: (Kind, Small),
-  lower: (Kind, Small),
+  seen: [Seen; 2],
   slack: Small,
 ) {
   var log = RockLog.new(), model = Map<Int, Kind>()
@@ -39,20 +64,21 @@ test "the log agrees with a model that has a rock for each millimeter" (
     }
   }
 
-  for depth in -1..27 { expect log.rock_at(depth) == model.get(depth)?.name }
+  for depth in -1..83 { expect log.rock_at(depth) == model.get(depth)?.name }
 
-  var expected = Verdict.conflicts
-  for shift in 0..=slack {
-    (first, second) = (model.get(upper.1 + shift), model.get(lower.1 + shift))
-    if first == upper.0 and second == lower.0 {
-      expected = :agrees
-      break
+  for count in 1..=2 {
+    var expected = Verdict.conflicts
+    for top in 0..=slack {
+      verdicts = seen[..count].map(each => each.judged(model, top))
+      if verdicts.all(verdict => verdict is :agrees) {
+        expected = :agrees
+        break
+      }
+
+      if not verdicts.has(:conflicts) { expected = :unlogged }
     }
 
-    if (first else upper.0) == upper.0 and (second else lower.0) == lower.0 { expected = :unlogged }
+    samples = seen[..count].map(each => each.sample())
+    expect log.verdict(samples, Positions.between(0, slack)) == expected
   }
-
-  upper_sample = Sample { rock: upper.0.name, depth: upper.1 }
-  lower_sample = Sample { rock: lower.0.name, depth: lower.1 }
-  expect log.verdict(upper_sample, lower_sample, slack) == expected
 }
