@@ -1,6 +1,6 @@
 import ./measure { Depth, Length }
 import ./rock_log { Span }
-import ./samples { cut, tray_of, worked_example }
+import ./samples { coal_seam, cut, tray_of, worked_example }
 import ./screens { down, press }
 import ./tray { Place }
 
@@ -64,4 +64,22 @@ test "an empty run shows its own part of the log" {
   work.log.record(Span { top: 0, bottom: 1000 }, "coal")
   work.log.record(Span { top: 500, bottom: 900 }, "shale")
   expect details(work, down, "Run", 2) == "Run 2    is empty\nLog        0.500–0.900 m shale"
+}
+
+test "each of a block's pieces says so if they conflict with the log together" {
+  (coal, keys, conflicts): (Length, Text, Bool) = each(
+    (100, "g1\r", true),
+    (100, "g2\r", true),
+    (100, "g3\r", true),
+    (500, "g2\r", false),
+    (100, "g2\rc", false),
+    // A piece with no confirmed fit only conflicts by itself.
+    (600, "g1\rcg2\rc", false),
+  )
+  var app = App { work: coal_seam(coal) }
+  screen = press(edit app, keys)
+  expect screen.contains("the confirmed pieces conflict with the log together") == conflicts
+  if conflicts {
+    expect screen.count("40✗40") == 2 and screen.contains(" Log      agrees  10.")
+  }
 }

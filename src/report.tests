@@ -1,6 +1,6 @@
 import ./piece { End, Shape }
 import ./rock_log { Span }
-import ./samples { tray_of, worked_example }
+import ./samples { coal_seam, tray_of, worked_example }
 import ./tray { Place }
 
 test "the report has the order, each piece's range, and what's missing" {
@@ -38,4 +38,12 @@ test "a rock's name can't add a column, or run as a formula in a spreadsheet" {
   work.tray.correct(Place { lane: 0, block: 0 }, 0, Shape { length: 100, a, b })
   expect to_csv(work).lines()[1]
     == `"loose","1","100","","","A","'=1+1","30","shale, red","60","unlogged","","no"`
+}
+
+test "confirmed joins are poor if their pieces only agree with the log one at a time" {
+  expect to_csv(coal_seam(100)).lines()[1..=3].join("\n") == """
+    1,1,200,10.000,11.200,A,sandstone,40,sandstone,40,agrees,,no
+    1,2,100,10.200,11.300,A,coal,40,coal,40,agrees,poor,yes
+    1,3,200,10.300,11.500,A,shale,40,shale,40,agrees,poor,yes
+    """
 }

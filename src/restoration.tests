@@ -2,7 +2,7 @@ import ./grade { Grade }
 import ./measure { Length }
 import ./piece { Shape }
 import ./rock_log { Span }
-import ./samples { cut, one_run, tray_of, worked_example }
+import ./samples { coal_seam, cut, one_run, tray_of, worked_example }
 
 fn grades(work: Restoration, lane: Size) -> List<Grade> {
   slots = work.slots(lane)
@@ -109,4 +109,39 @@ test "a break may be up to 10 mm from the logged contact" {
 test "a contact that's upside down conflicts, though each rock is within 10 mm of the join" {
   work = shale_over_coal([cut(500, "coal", "coal"), cut(500, "shale", "shale")])
   expect grades(work, 0) == [:poor] and verdicts(work) == [:conflicts, :conflicts]
+}
+
+test "confirmed pieces have to match the log together, with 10 mm for each join" {
+  (coal, grade): (Length, Grade) =
+    each((100, :poor), (479, :poor), (480, :good), (520, :good), (521, :poor))
+  expect grades(coal_seam(coal), 0) == [grade, grade]
+}
+
+test "each piece, and a join that's released, is still judged by itself" {
+  var work = coal_seam(100)
+  expect verdicts(work) == [:agrees, :agrees, :agrees]
+  work.tray.release_fit(Place { lane: 0, block: 0 }, 2)
+  expect grades(work, 0) == [:good, :good]
+}
+
+test "a block's outer ends count against its confirmed joins" {
+  shapes = [cut(100, "sandstone", "coal"), cut(100, "coal", "shale")]
+  var work = Restoration { tray: one_run(11_500, [], shapes).tray, log: coal_seam(100).log }
+  expect grades(work, 0) == [:good]
+  work.tray.confirm_fit(Place { lane: 0, block: 0 })
+  expect grades(work, 0) == [:poor]
+}
+
+test "a gap in the log doesn't count against a block, or for the join that's in it" {
+  var work = coal_seam(300)
+  work.log.record(Span { top: 10_500, bottom: 11_500 }, none)
+  expect grades(work, 0) == [:good, :weak]
+}
+
+test "the log says nothing about a block that has no range" {
+  var work = coal_seam(100)
+  work.tray.remove_marker(11_500)
+  if each(false, true) { work.tray.add_marker(10_499) }
+  slots = work.slots(work.tray.loose_lane())
+  expect work.join(slots[0], slots[1]).log == :unlogged
 }

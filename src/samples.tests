@@ -66,6 +66,17 @@ pub fn one_run(bottom: Depth, beds: [(Rock, Depth)], shapes: [Shape]) -> Restora
   work
 }
 
+// Coal that's confirmed between sandstone and shale, where the log has 500 mm of it.
+pub fn coal_seam(coal: Length) -> Restoration {
+  var work = one_run(
+    11_500,
+    [("sandstone", 10_400), ("coal", 10_900), ("shale", 11_500)],
+    [cut(200, "sandstone", "sandstone"), cut(coal, "coal", "coal"), cut(200, "shale", "shale")],
+  )
+  for _ in 0..2 { work.tray.confirm_fit(Place { lane: 0, block: 0 }) }
+  work
+}
+
 // Shows a tray as in "1 2'=3 | | 4", with | between lanes, = for a fit and ' for a flipped piece.
 pub fn layout(tray: Tray) -> Text {
   lanes = tray.lanes.map(blocks => blocks.map(block => {
