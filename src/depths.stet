@@ -11,7 +11,7 @@ import ./tray { Place, Tray, core_in }
 // is certain.
 pub data Range { top: Int, bottom: Int }
 
-spec fn length_of(pieces: [Piece]) -> Int { pieces.sum(piece => piece.shape.length) }
+pub spec fn length_of(pieces: [Piece]) -> Int { pieces.sum(piece => piece.shape.length) }
 
 // The ranges of pieces that lie in this order between two depths.
 fn ranges_between(top: Int, bottom: Int, pieces: [Piece]) -> List<Range> {

@@ -1,5 +1,5 @@
 // A tray and its log, and what they say together about each piece and join.
-import ./depths { Range, piece_count }
+import ./depths { Range, length_of, piece_count }
 import ./grade { Join }
 import ./measure { Depth }
 import ./piece { Piece }
@@ -102,23 +102,48 @@ pub spec fn Restoration.can_meet_at(self, upper: Slot, lower: Slot, depth: Int) 
   @can_lie_at(upper, depth - upper.piece.shape.length) and @can_lie_at(lower, depth)
 }
 
+// Whether two pieces have a confirmed fit, with this one above.
+pub spec fn are_confirmed(upper: Slot, lower: Slot) -> Bool {
+  upper.place == lower.place and upper.index + 1 == lower.index
+}
+
+// Whether a block could lie with its top at this depth, with neither of its outer ends, and none of
+// its joins, in conflict with the log.
+pub spec fn Restoration.is_kept(self, place: Place, top: Int) -> Bool {
+  require @tray.has(place)
+
+  pieces = @tray.lanes[place.lane][place.block].pieces
+  depths.can_lie_at(@tray, place, 0, top)
+    and not @log.conflicts(:end(pieces[0].top().rock), top)
+    and not @log.conflicts(:end(pieces[pieces.size - 1].bottom().rock), top + length_of(pieces) - 1)
+    and every i in 1..pieces.size {
+      not @log.conflicts(:join(pieces[i - 1].bottom().rock, pieces[i].top().rock), top + length_of(pieces[..i]))
+    }
+}
+
+// Whether this is the right judgment of two neighbors. A confirmed join is judged where its block is
+// kept, and any other wherever the two pieces could touch.
+pub spec fn Restoration.is_judged(self, join: Join, upper: Slot, lower: Slot) -> Bool {
+  require @has(upper), @has(lower)
+
+  feature = Feature.join(upper.piece.bottom().rock, lower.piece.top().rock)
+  offset = length_of(@tray.lanes[lower.place.lane][lower.place.block].pieces[..lower.index])
+  if are_confirmed(upper, lower) {
+    (join.log is :agrees) == (any top: Int { @is_kept(lower.place, top) and @log.agrees(feature, top + offset) })
+      and (join.log is :conflicts) == (lower.range is not none and every top: Int { not @is_kept(lower.place, top) })
+  } else {
+    (join.log is :agrees) == (any depth: Int { @can_meet_at(upper, lower, depth) and @log.agrees(feature, depth) })
+      and (join.log is :conflicts)
+        == ((any depth: Int { @can_meet_at(upper, lower, depth) }) and every depth: Int {
+          if @can_meet_at(upper, lower, depth) { @log.conflicts(feature, depth) }
+        })
+  }
+}
+
 // Judges two neighbors as if they touched.
 pub fn Restoration.join(self, upper: Slot, lower: Slot) -> Join {
   claim result.upper == upper.piece.bottom() and result.lower == lower.piece.top()
-
-  spec feature = Feature.join(upper.piece.bottom().rock, lower.piece.top().rock)
-  claim if @has(upper) and @has(lower) {
-    (result.log is :agrees) == any depth: Int {
-      @can_meet_at(upper, lower, depth) and @log.agrees(feature, depth)
-    }
-  }
-
-  claim if @has(upper) and @has(lower) {
-    (result.log is :conflicts)
-      == ((any depth: Int { @can_meet_at(upper, lower, depth) }) and every depth: Int {
-        if @can_meet_at(upper, lower, depth) { @log.conflicts(feature, depth) }
-      })
-  }
+  claim if @has(upper) and @has(lower) { @is_judged(result, upper, lower) }
 
   (above, below) = (upper.piece.bottom(), lower.piece.top())
   log: Verdict = if @meeting_depths(upper, lower) is some(depths) {
