@@ -11,9 +11,6 @@
   and don't say that it's a guess. So removing the example's 121.5 m marker and adding 121.51 can
   take piece 7 into run 1, with a range that misses its true depth. We could ask, or let her edit a
   marker's depth.
-- **Should confirmed pieces be compared with the log as one?** We compare each join by itself. So a
-  100 mm piece of coal that's confirmed between two other rocks has two good joins, though the log
-  has 500 mm of coal there. Comparing the whole block would warn her, and would be closer to rule 6.
 - **Should a loose piece's range leave out runs that have no room for it?** We say no, since what's
   in them may be wrong. So two loose pieces can have a good join at a depth in a complete run.
 - **Where should work go that can't be saved?** We print it at the end, so it's lost if she closes
@@ -29,7 +26,8 @@
 3. If the order is right, a piece's true depth is inside its range, wherever the missing core was.
 4. Pieces that I've confirmed as fitting move and flip as one, until I release them.
 5. Rearranging the tray never loses, copies or alters a piece.
-6. A join is never called good when its ends or the log say otherwise by more than the allowance.
+6. A join is never called good when its ends, or the log for the pieces confirmed with it, say
+   otherwise by more than the allowance.
 7. What I've saved comes back as I left it, and a file that can't be read is never overwritten.
 8. No two pieces have the same number.
 
@@ -38,8 +36,9 @@
 - A loose piece's range is the whole tray, less the pieces that are confirmed with it. It has none
   while there are fewer than two markers, or if it's longer than the tray.
 - A run's missing length includes any of its pieces that are still loose.
-- Each join and each piece is compared with the log by itself, at its own best depth. So two may both
-  agree, and yet need the missing core to be in different places.
+- Each piece, each unconfirmed join and each confirmed block is compared with the log by itself, at
+  its own best depth. So two may both agree, and yet need the missing core to be in different places.
+- Only ends and joins are compared with the log, so a bed that lies wholly inside a piece isn't.
 - Any two neighbors in a lane can be confirmed, even with a poor grade, since the curator has them in
   her hands. A piece with a confirmed fit can't be removed until that's released.
 - A held piece that's moved up or down goes to the end of the next lane that has room for it.

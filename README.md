@@ -50,6 +50,11 @@ lower one within 10 mm of the join, and an end agrees if it has that rock within
 own millimeter. Each has its own allowance. One that doesn't agree conflicts if the log has another
 rock at its very depth, and otherwise the log can't say. The allowance changes no range or length.
 
+Confirmed pieces lie at one position together. Of the positions where their block could lie, those
+are kept where neither of its outer ends, and none of its joins, conflicts with the log. A confirmed
+join agrees if it agrees at a kept position. If none is kept, they all conflict, and the details say
+so. Otherwise the log can't say, as also for a block with no range.
+
 | Angles differ by | The log agrees | The log can't say | The log conflicts |
 |-|-|-|-|
 | up to 5° | ✓ good | ~ fair, or ? weak if the rocks differ | ✗ poor |
@@ -70,16 +75,21 @@ Of every tray, including one that's read from a file:
 - Moving, flipping, confirming, releasing and changing markers never lose, copy or resize a piece.
   Adding, correcting or removing one leaves the others alone.
 - A log entry replaces what the log says at its own depths, and at no others.
-- A join is good exactly when its angles are within 5°, and the log has its two rocks meeting within
-  10 mm of a depth where the two pieces could touch. It conflicts with the log exactly when there's
-  such a depth, and it conflicts at every one.
+- An unconfirmed join is good exactly when its angles are within 5°, and the log has its two rocks
+  meeting within 10 mm of a depth where the two pieces could touch. It conflicts with the log exactly
+  when there's such a depth, and it conflicts at every one.
 - A piece's own two ends are compared with the log in the same way, at just the depths where it
   could lie.
+- A confirmed join is good exactly when its angles are within 5°, and it agrees at a position that's
+  kept for its block. It conflicts exactly when the block has a range, and no position is kept.
+- So if a confirmed join is good, its block could lie somewhere with no end of any of its pieces in
+  conflict. And if it could lie where the log has no other rock at any of those ends, none of its
+  joins conflicts.
 - The check that's made of a file's tray and log accepts exactly those that keep their rules.
 
-Each join and each piece is compared with the log by itself, even if its fits are confirmed. So good
-joins don't prove that a whole run matches the log. For a loose piece, "could lie" and "could touch"
-include runs that are already full.
+Each piece, each unconfirmed join and each confirmed block is compared with the log by itself. So
+good joins don't prove that a whole run matches the log. For a loose piece, "could lie" and "could
+touch" include runs that are already full.
 
 The proofs stop at the tray, the log and what's worked out from them. They say what a call gives if
 it returns, and not that the program never panics.
@@ -92,7 +102,8 @@ it returns, and not that the program never panics.
   whole table of grades below good.
 - Reading what's typed, and that a correction changes only the field that was retyped.
 - That the screen, the file and the CSV show the proved lengths, ranges and grades, and that the log
-  is drawn at the right depths. Nothing checks the colors.
+  is drawn at the right depths. The grades in the lanes and the CSV are compared with a model that
+  tries every millimeter, src/joins.tests. Nothing checks the colors.
 - Saving: that the JSON reads back as the same tray, damaged files, a failing disk, a power cut, a
   kill, and a file that another program has changed or removed.
 

@@ -3,6 +3,7 @@ import extra/term_ui as ui
 import extra/tui { Run, Style }
 import ./app { App }
 import ./depths { Range }
+import ./grade { Join }
 import ./measure { length_text, span_text }
 import ./palette
 import ./piece { End }
@@ -12,20 +13,36 @@ import ./rock_log { Verdict }
 const rows = 4
 
 pub fn show(app: App) {
+  lane = app.cursor.lane
+  if app.selected() is some(slot) { return show_piece(app, slot) }
+
   ui.column(height: :fixed(rows), () => {
-    lane = app.cursor.lane
-    if app.selected() is some(slot) {
-      slots = app.work.slots(lane)
-      above = slots.get(app.cursor.slot - 1) else app.work.slot_above(lane)
-      below = slots.get(app.cursor.slot + 1) else app.work.slot_below(lane)
-      line("Piece {slot.piece.number}", [Run { text: summary(slot) }])
-      line("Top", end_runs(app.work, slot.piece.top(), above, slot, is_top: true))
-      line("Bottom", end_runs(app.work, slot.piece.bottom(), below, slot, is_top: false))
-      line("Log", [verdict_run(app.work.verdict(slot)), logged(app.work, slot.range)])
-    } else if lane < app.work.tray.loose_lane() {
+    if lane < app.work.tray.loose_lane() {
       range = Range { top: app.work.tray.markers[lane], bottom: app.work.tray.markers[lane + 1] }
       line("Run {lane + 1}", [Run { text: "is empty" }])
       line("Log", [logged(app.work, range)])
+    }
+  })
+}
+
+fn show_piece(app: App, slot: Slot) {
+  slots = app.work.slots(app.cursor.lane)
+  above = slots.get(app.cursor.slot - 1) else app.work.slot_above(app.cursor.lane)
+  below = slots.get(app.cursor.slot + 1) else app.work.slot_below(app.cursor.lane)
+  joins = app.work.joins_above(if below is some(next) { [slot, next] } else { [slot] }, above)
+  (top, bottom) = (joins[0], joins.get(1) else none)
+
+  // A confirmed join conflicts only if the log leaves no position for its block.
+  is_ruled_out =
+    (slot.index > 0 and top?.log == :conflicts) or (slot.fits_next and bottom?.log == :conflicts)
+  ui.column(height: :fixed(if is_ruled_out { rows + 1 } else { rows }), () => {
+    line("Piece {slot.piece.number}", [Run { text: summary(slot) }])
+    line("Top", end_runs(slot, above, top, is_top: true))
+    line("Bottom", end_runs(slot, below, bottom, is_top: false))
+    line("Log", [verdict_run(app.work.verdict(slot)), logged(app.work, slot.range)])
+    if is_ruled_out {
+      text = "the confirmed pieces conflict with the log together"
+      line("Fits", [Run { text, style: palette.conflict_style }])
     }
   })
 }
@@ -50,9 +67,9 @@ fn summary(slot: Slot) -> Text {
 
 fn end_text(end: End) -> Text { "{end.rock} {end.angle}°" }
 
-fn end_runs(work: Restoration, end: End, neighbor: Slot?, slot: Slot, is_top: Bool) -> List<Run> {
-  other = neighbor else return [Run { text: end_text(end) }]
-  join = if is_top { work.join(other, slot) } else { work.join(slot, other) }
+fn end_runs(slot: Slot, neighbor: Slot?, judged: Join?, is_top: Bool) -> List<Run> {
+  end = if is_top { slot.piece.top() } else { slot.piece.bottom() }
+  (some(other), some(join)) = (neighbor, judged) else return [Run { text: end_text(end) }]
   (grade, facing) = (join.grade(), if is_top { join.upper } else { join.lower })
   mark = palette.grade_mark(grade)
   verb = if other.place == slot.place { "fits" } else { "meets" }

@@ -2,6 +2,7 @@
 import extra/tui { Color, Frame, Run, Style }
 import ./app { App }
 import ./depths { Range }
+import ./grade { Join }
 import ./grooves { Groove, Item }
 import ./measure { Angle, length_text, span_text }
 import ./palette { Palette, conflict_style, grade_mark }
@@ -41,12 +42,7 @@ pub fn draw(edit frame: Frame, app: App, palette: Palette) {
   scroll = first_row(app, lanes, frame.rows)
   for lane in lanes {
     draw_heading(edit frame, app, lane, lane.top - scroll)
-    for at, groove in lane.grooves {
-      row = lane.groove_row(at) - scroll
-      if -lane.groove_height() < row < frame.rows {
-        draw_groove(edit frame, app, palette, lane, groove, row)
-      }
-    }
+    draw_grooves(edit frame, app, palette, lane, scroll)
   }
 
   if scroll > 0 { frame.put(frame.columns - 1, 0, "▲", marker_style) }
@@ -116,12 +112,31 @@ fn heading(tray: Tray, lane: Lane, style: Style) -> List<Run> {
 // its upper join is in the column before.
 data Cells { column: Int, row: Int, width: Size }
 
+// Only the joins that are on the screen are graded.
+fn draw_grooves(edit frame: Frame, app: App, palette: Palette, lane: Lane, scroll: Int) {
+  var shown = List<Size>()
+  for at in 0..lane.grooves.size {
+    if -lane.groove_height() < lane.groove_row(at) - scroll < frame.rows { shown.push(at) }
+  }
+
+  first = lane.grooves[shown.first() else return].first
+  slots = lane.slots[first..].first_items(shown.sum(at => lane.grooves[at].widths.size))
+  above = lane.slots.get(first - 1) else app.work.slot_above(lane.index)
+  joins = app.work.joins_above(slots, above)
+  for at in shown {
+    (groove, row) = (lane.grooves[at], lane.groove_row(at) - scroll)
+    draw_groove(edit frame, app, palette, lane, groove, joins[groove.first - first..], row)
+  }
+}
+
+// `joins` has the one above each piece, from this groove's first on.
 fn draw_groove(
   edit frame: Frame,
   app: App,
   palette: Palette,
   lane: Lane,
   groove: Groove,
+  joins: [Join?],
   top: Int,
 ) {
   row = if lane.shows_log { top + 1 } else { top }
@@ -131,7 +146,7 @@ fn draw_groove(
     if lane.slots.get(groove.first + offset) is some(slot) {
       draw_piece(edit frame, palette, slot, cells)
       draw_angles(edit frame, slot, cells, selection_style(app, lane, slot))
-      draw_findings(edit frame, app.work, lane, groove.first + offset, cells)
+      draw_findings(edit frame, app.work, slot, joins[offset], cells)
     } else {
       draw_missing(edit frame, lane.missing, cells)
     }
@@ -194,10 +209,9 @@ fn selection_style(app: App, lane: Lane, slot: Slot) -> Style {
 }
 
 // Marks the grade of a piece's upper join, and the piece itself if it conflicts with the log.
-fn draw_findings(edit frame: Frame, work: Restoration, lane: Lane, at: Size, cells: Cells) {
-  slot = lane.slots[at]
-  if (lane.slots.get(at - 1) else work.slot_above(lane.index)) is some(above) {
-    frame.put_row(cells.column - 1, cells.row + 1, [grade_mark(work.join(above, slot).grade())])
+fn draw_findings(edit frame: Frame, work: Restoration, slot: Slot, above: Join?, cells: Cells) {
+  if above is some(join) {
+    frame.put_row(cells.column - 1, cells.row + 1, [grade_mark(join.grade())])
   }
 
   if work.verdict(slot) is :conflicts {

@@ -3,6 +3,7 @@ import ./measure { Length }
 import ./rock_log { Span }
 import ./samples { tray_of, worked_example }
 import ./screens { down, press, render, right }
+import ./tray { Place }
 
 // The rows of the lanes, which are below the title bar.
 fn drawn(work: Restoration, keys: Str, columns: Int, rows: Size) -> Text {
@@ -49,7 +50,7 @@ test "directions, fits, grades and conflicts are marked where they are" {
     ─ Run 1  10.000–11.000 m  100 mm missing  3 pieces, 900 mm ───────────
     log :::::::::::::::::::::::::≡≡≡≡≡≡≡≡≡≡≡≡≡≡≡≡≡≡≡≡≡≡≡≡≡≡≡≡≡≡≡≡≡≡≡≡≡≡≡≡
         ┃/!≡≡≡≡≡ 2← ::::::/═/!: 1← :::│ /≡≡≡≡≡≡≡≡ 3→ ≡≡≡≡≡≡≡≡≡/ ·missing·┃
-         70╌╌╌╌╌╌╌╌╌╌╌╌╌╌42✓40╌╌╌╌╌╌╌90✗60╌╌╌╌╌╌╌╌╌╌╌╌╌╌╌╌╌╌╌33
+         70╌╌╌╌╌╌╌╌╌╌╌╌╌╌42✗40╌╌╌╌╌╌╌90✗60╌╌╌╌╌╌╌╌╌╌╌╌╌╌╌╌╌╌╌33
     ─ Run 2  11.000–12.000 m  400 mm missing  1 piece, 600 mm ────────────
     log ≡≡≡≡≡≡≡≡≡≡≡≡≡≡≡≡≡≡≡≡≡≡≡≡≡≡≡≡≡≡≡≡≡≡≡≡≡≡≡≡≡≡≡≡≡≡≡≡≡≡≡≡≡≡≡≡≡≡≡≡≡≡≡≡≡
         ┃/≡≡≡≡≡≡≡≡≡≡≡≡≡≡≡≡ 4← ≡≡≡≡≡≡≡≡≡≡≡≡≡≡≡≡/ ···· 400 mm missing ·····┃
@@ -79,4 +80,20 @@ test "the selected piece is always on the screen, and arrows show where there's 
   expect ui.highlighted_text(frame).lines()[1..].size == 1
   if number == 1 { expect shown.contains("▼") and not shown.contains("▲") }
   if number == 27 { expect shown.contains("▲") and not shown.contains("▼") }
+}
+
+test "each join keeps its own grade when the lane is scrolled" {
+  // Only the join above piece 14 has angles that match.
+  var work = Restoration { tray: tray_of([], [List.filled(27, Length(100))]) }
+  for block in 13..27 { work.tray.flip(Place { lane: 0, block }) }
+  for _ in 0..each(0, 26) { work.tray.confirm_fit(Place { lane: 0, block: 0 }) }
+  var app = App { work }
+  number = each(1..=27)
+  screen = press(edit app, "g{number}\r", (33, 16))
+  lines = screen.lines()[1..=7]
+  for at in 1..lines.size {
+    if lines[at - 1].contains("/") {
+      expect lines[at].contains("~60") == lines[at - 1].contains("14←")
+    }
+  }
 }

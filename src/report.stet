@@ -1,5 +1,6 @@
 // The restored order as CSV, with a row for each piece and for each run's missing length.
 import csv
+import ./grade { Join }
 import ./measure { meters_text }
 import ./restoration { Restoration, Slot }
 
@@ -28,10 +29,8 @@ pub fn to_csv(work: Restoration) -> Text {
     is_run = lane < work.tray.loose_lane()
     name = if is_run { "{lane + 1}" } else { "loose" }
     slots = work.slots(lane)
-    for at, slot in slots {
-      above = slots.get(at - 1) else work.slot_above(lane)
-      writer.write_row(piece_row(work, name, slot, above))
-    }
+    joins = work.joins_above(slots, work.slot_above(lane))
+    for at, slot in slots { writer.write_row(piece_row(work, name, slot, joins[at])) }
 
     if is_run and work.tray.missing(lane) > 0 { writer.write_row(missing_row(work, name, lane)) }
   }
@@ -39,7 +38,7 @@ pub fn to_csv(work: Restoration) -> Text {
   writer.take_text()
 }
 
-fn piece_row(work: Restoration, lane_name: Str, slot: Slot, above: Slot?) -> List<Text> {
+fn piece_row(work: Restoration, lane_name: Str, slot: Slot, above: Join?) -> List<Text> {
   (top, bottom) = (slot.piece.top(), slot.piece.bottom())
   [
     lane_name,
@@ -53,7 +52,7 @@ fn piece_row(work: Restoration, lane_name: Str, slot: Slot, above: Slot?) -> Lis
     bottom.rock,
     "{bottom.angle}",
     work.verdict(slot).name,
-    if above is some(upper) { work.join(upper, slot).grade().name } else { "" },
+    above?.grade().name else "",
     if slot.index > 0 { "yes" } else { "no" },
   ]
 }

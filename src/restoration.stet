@@ -2,7 +2,7 @@
 import ./depths { Range, length_of, piece_count }
 import ./grade { Join }
 import ./measure { Depth }
-import ./piece { Piece }
+import ./piece { Block, Piece }
 import ./positions { Positions }
 import ./rock_log { Feature, RockLog, Sample, Verdict }
 import ./tray { Place, Tray }
@@ -107,32 +107,49 @@ pub spec fn are_confirmed(upper: Slot, lower: Slot) -> Bool {
   upper.place == lower.place and upper.index + 1 == lower.index
 }
 
-// Whether a block could lie with its top at this depth, with neither of its outer ends, and none of
-// its joins, in conflict with the log.
+// Whether a block could lie with its top at this depth, as far as both the tray and the log go.
 pub spec fn Restoration.is_kept(self, place: Place, top: Int) -> Bool {
   require @tray.has(place)
 
-  pieces = @tray.lanes[place.lane][place.block].pieces
   depths.can_lie_at(@tray, place, 0, top)
-    and not @log.conflicts(:end(pieces[0].top().rock), top)
-    and not @log.conflicts(:end(pieces[pieces.size - 1].bottom().rock), top + length_of(pieces) - 1)
-    and every i in 1..pieces.size {
-      not @log.conflicts(:join(pieces[i - 1].bottom().rock, pieces[i].top().rock), top + length_of(pieces[..i]))
-    }
+    and is_allowed(@log, @tray.lanes[place.lane][place.block].pieces, top)
 }
 
-// Whether this is the right judgment of two neighbors. A confirmed join is judged where its block is
-// kept, and any other wherever the two pieces could touch.
+// Whether neither of a block's outer ends, and none of its joins, conflicts with the log there.
+pub spec fn is_allowed(log: RockLog, pieces: [Piece], top: Int) -> Bool {
+  require pieces.size > 0
+
+  not log.conflicts(:end(pieces[0].top().rock), top)
+    and not log.conflicts(:end(pieces[pieces.size - 1].bottom().rock), top + length_of(pieces) - 1)
+    and every i in 1..pieces.size { is_join_allowed(log, pieces, i, top) }
+}
+
+pub spec fn is_join_allowed(log: RockLog, pieces: [Piece], lower: Int, top: Int) -> Bool {
+  require 0 < lower < pieces.size
+
+  feature = Feature.join(pieces[lower - 1].bottom().rock, pieces[lower].top().rock)
+  not log.conflicts(feature, top + length_of(pieces[..lower]))
+}
+
+// Whether this is the right judgment of two neighbors. A confirmed join is judged where its block
+// is kept, and any other wherever the two pieces could touch.
 pub spec fn Restoration.is_judged(self, join: Join, upper: Slot, lower: Slot) -> Bool {
   require @has(upper), @has(lower)
+
+  if join.upper != upper.piece.bottom() or join.lower != lower.piece.top() { return false }
 
   feature = Feature.join(upper.piece.bottom().rock, lower.piece.top().rock)
   offset = length_of(@tray.lanes[lower.place.lane][lower.place.block].pieces[..lower.index])
   if are_confirmed(upper, lower) {
-    (join.log is :agrees) == (any top: Int { @is_kept(lower.place, top) and @log.agrees(feature, top + offset) })
-      and (join.log is :conflicts) == (lower.range is not none and every top: Int { not @is_kept(lower.place, top) })
+    (join.log is :agrees) == (any top: Int {
+      @is_kept(lower.place, top) and @log.agrees(feature, top + offset)
+    })
+      and (join.log is :conflicts)
+        == (lower.range is not none and every top: Int { not @is_kept(lower.place, top) })
   } else {
-    (join.log is :agrees) == (any depth: Int { @can_meet_at(upper, lower, depth) and @log.agrees(feature, depth) })
+    (join.log is :agrees) == (any depth: Int {
+      @can_meet_at(upper, lower, depth) and @log.agrees(feature, depth)
+    })
       and (join.log is :conflicts)
         == ((any depth: Int { @can_meet_at(upper, lower, depth) }) and every depth: Int {
           if @can_meet_at(upper, lower, depth) { @log.conflicts(feature, depth) }
@@ -140,10 +157,129 @@ pub spec fn Restoration.is_judged(self, join: Join, upper: Slot, lower: Slot) ->
   }
 }
 
-// Judges two neighbors as if they touched.
-pub fn Restoration.join(self, upper: Slot, lower: Slot) -> Join {
-  claim result.upper == upper.piece.bottom() and result.lower == lower.piece.top()
-  claim if @has(upper) and @has(lower) { @is_judged(result, upper, lower) }
+// Judges each of these pieces as if it touched the one before it, which for the first is `above`.
+// They're judged in one call so that a block is compared with the log only once.
+pub fn Restoration.joins_above(self, slots: [Slot], above: Slot?) -> List<Join?> {
+  spec are_current = every slot in slots { @has(slot) }
+  claim result.size == slots.size
+  claim if are_current {
+    every at, join in result { @is_join_above(join, slots, above, at) }
+  }
+
+  var joins = List<Join?>(), block: Place? = none, kept = Positions.new()
+  for at, lower in slots {
+    invariant joins.size == at
+    invariant if are_current {
+      every i, join in joins { @is_join_above(join, slots, above, i) }
+    }
+
+    invariant if are_current and block is some(place) {
+      @tray.has(place) and @are_kept(kept, place)
+    }
+
+    upper = (slots.get(at - 1) else above) else {
+      joins.push(none)
+      continue
+    }
+
+    if is_fit(upper, lower) {
+      if block != lower.place { (block, kept) = (lower.place, @kept_tops(lower)) }
+      joins.push(@confirmed_join(upper, lower, kept))
+    } else {
+      joins.push(@unconfirmed_join(upper, lower))
+    }
+  }
+
+  joins
+}
+
+spec fn Restoration.is_join_above(self, join: Join?, slots: [Slot], above: Slot?, at: Int) -> Bool {
+  require 0 <= at < slots.size
+
+  upper = (slots.get(at - 1) else above) else return join is none
+  join is some(known)
+    and (not @has(upper) or not @has(slots[at]) or @is_judged(known, upper, slots[at]))
+}
+
+fn is_fit(upper: Slot, lower: Slot) -> Bool {
+  upper.place == lower.place and upper.index + 1 == lower.index
+}
+
+// Whether these are just the depths that are kept for a block's top.
+spec fn Restoration.are_kept(self, tops: Positions, place: Place) -> Bool {
+  require @tray.has(place)
+
+  every top: Int { tops.has(top) == @is_kept(place, top) }
+}
+
+// The depths that the log leaves for the top of this piece's block.
+fn Restoration.kept_tops(self, slot: Slot) -> Positions {
+  claim if @has(slot) { @are_kept(result, slot.place) }
+
+  offset = @offset(slot)
+  prove if @has(slot) {
+    every top: Int {
+      depths.can_lie_at(@tray, slot.place, 0, top) == @can_lie_at(slot, top + offset)
+    }
+  }
+
+  range = slot.range else return Positions.new()
+  tops = Positions.between(range.top - offset, range.bottom - slot.piece.shape.length - offset)
+  allowed_tops(@log, @tray.block(slot.place), tops)
+}
+
+// How far a piece's top is below its block's.
+fn Restoration.offset(self, slot: Slot) -> Int {
+  @tray.block(slot.place).pieces[..slot.index].sum(piece => piece.shape.length)
+}
+
+// Leaves out the tops at which a block conflicts with the log.
+fn allowed_tops(log: RockLog, block: Block, tops: Positions) -> Positions {
+  claim every top: Int {
+    result.has(top) == (tops.has(top) and is_allowed(log, block.pieces, top))
+  }
+
+  pieces = block.pieces
+  (first, last) = (pieces[0].top(), pieces[pieces.size - 1].bottom())
+  var kept = log.without_conflicts(Sample { feature: :end(first.rock), offset: 0 }, tops)
+  var offset = 0
+  for at in 1..pieces.size {
+    invariant offset == length_of(pieces[..at - 1])
+    invariant every top: Int {
+      kept.has(top)
+        == (tops.has(top)
+          and not log.conflicts(:end(first.rock), top)
+          and every i in 1..at { is_join_allowed(log, pieces, i, top) })
+    }
+
+    offset += pieces[at - 1].shape.length
+    (above, below) = (pieces[at - 1].bottom(), pieces[at].top())
+    kept = log.without_conflicts(Sample { feature: :join(above.rock, below.rock), offset }, kept)
+  }
+
+  log.without_conflicts(Sample { feature: :end(last.rock), offset: block.length() - 1 }, kept)
+}
+
+fn Restoration.confirmed_join(self, upper: Slot, lower: Slot, kept: Positions) -> Join {
+  claim if @has(upper)
+      and @has(lower)
+      and are_confirmed(upper, lower)
+      and @are_kept(kept, lower.place) {
+    @is_judged(result, upper, lower)
+  }
+
+  (above, below) = (upper.piece.bottom(), lower.piece.top())
+  sample = Sample { feature: :join(above.rock, below.rock), offset: @offset(lower) }
+
+  // No join conflicts at a kept position, so this gives a conflict only if none is kept.
+  log: Verdict = if lower.range is none { :unlogged } else { @log.verdict([sample], kept) }
+  Join { upper: above, lower: below, log }
+}
+
+fn Restoration.unconfirmed_join(self, upper: Slot, lower: Slot) -> Join {
+  claim if @has(upper) and @has(lower) and not are_confirmed(upper, lower) {
+    @is_judged(result, upper, lower)
+  }
 
   (above, below) = (upper.piece.bottom(), lower.piece.top())
   log: Verdict = if @meeting_depths(upper, lower) is some(depths) {
@@ -172,31 +308,90 @@ fn Restoration.meeting_depths(self, upper: Slot, lower: Slot) -> Range? {
   if top <= bottom { Range { top, bottom } } else { none }
 }
 
-// A join is good exactly when its angles are within 5°, and the log has its two rocks meeting
-// within 10 mm of a depth where the pieces could have touched.
-pub proof fn good_means_logged(work: Restoration, upper: Slot, lower: Slot) {
-  require work.has(upper), work.has(lower)
+// A join is good only if its angles are within 5°, and the log has its two rocks meeting within
+// 10 mm of a depth where the pieces could have touched. Unless it's confirmed, that's enough.
+pub proof fn good_means_logged(work: Restoration, join: Join, upper: Slot, lower: Slot) {
+  require work.has(upper), work.has(lower), work.is_judged(join, upper, lower)
 
   spec above = upper.piece.bottom()
   spec below = lower.piece.top()
-  claim if work.join(upper, lower) returns join {
-    (join.grade() is :good)
-      == (-5 <= above.angle - below.angle <= 5 and any depth: Int {
-        work.can_meet_at(upper, lower, depth) and any near in depth - 10..=depth + 10 {
-          work.log.shows(above.rock, near - 1) and work.log.shows(below.rock, near)
-        }
-      })
+  spec is_logged = -5 <= above.angle - below.angle <= 5 and any depth: Int {
+    work.can_meet_at(upper, lower, depth) and any near in depth - 10..=depth + 10 {
+      work.log.shows(above.rock, near - 1) and work.log.shows(below.rock, near)
+    }
+  }
+
+  claim if join.grade() is :good { is_logged }
+  claim if is_logged and not are_confirmed(upper, lower) { join.grade() is :good }
+
+  spec offset =
+    length_of(work.tray.lanes[lower.place.lane][lower.place.block].pieces[..lower.index])
+  prove if are_confirmed(upper, lower) {
+    every top: Int {
+      if work.is_kept(lower.place, top) { work.can_meet_at(upper, lower, top + offset) }
+    }
   }
 }
 
 // Nor is the curator warned off a true join. If two pieces could have touched at some depth, and
-// the log has no other rock there, it doesn't conflict with their join.
-pub proof fn true_join_never_conflicts(work: Restoration, upper: Slot, lower: Slot, depth: Depth) {
-  require work.has(upper), work.has(lower), work.can_meet_at(upper, lower, depth)
+// the log has no other rock there, it doesn't conflict with their join until that's confirmed.
+pub proof fn true_join_never_conflicts(
+  work: Restoration,
+  join: Join,
+  upper: Slot,
+  lower: Slot,
+  depth: Depth,
+) {
+  require work.has(upper), work.has(lower), work.is_judged(join, upper, lower)
+  require not are_confirmed(upper, lower), work.can_meet_at(upper, lower, depth)
   require not work.log.rules_out(upper.piece.bottom().rock, depth - 1)
   require not work.log.rules_out(lower.piece.top().rock, depth)
 
-  claim if work.join(upper, lower) returns join { join.log is not :conflicts }
+  claim join.log is not :conflicts
+}
+
+// If a confirmed join is good, its block could lie somewhere with no end of any of its pieces in
+// conflict with the log.
+pub proof fn good_means_block_could_lie(work: Restoration, join: Join, upper: Slot, lower: Slot) {
+  require work.has(upper), work.has(lower), work.is_judged(join, upper, lower)
+  require are_confirmed(upper, lower), join.grade() is :good
+
+  spec pieces = work.tray.lanes[lower.place.lane][lower.place.block].pieces
+  claim any top: Int {
+    depths.can_lie_at(work.tray, lower.place, 0, top)
+      and every i in 0..pieces.size { are_ends_allowed(work.log, pieces, i, top) }
+  }
+}
+
+pub spec fn are_ends_allowed(log: RockLog, pieces: [Piece], at: Int, top: Int) -> Bool {
+  require 0 <= at < pieces.size
+
+  not log.conflicts(:end(pieces[at].top().rock), top + length_of(pieces[..at]))
+    and not log.conflicts(:end(pieces[at].bottom().rock), top + length_of(pieces[..at + 1]) - 1)
+}
+
+// And she isn't warned off a true block. If it could have lain at some depth, and the log has no
+// other rock at any of its pieces' ends there, it doesn't conflict with any of their joins.
+pub proof fn true_block_never_conflicts(
+  work: Restoration,
+  join: Join,
+  upper: Slot,
+  lower: Slot,
+  top: Depth,
+) {
+  require work.has(upper), work.has(lower), work.is_judged(join, upper, lower)
+  require are_confirmed(upper, lower), depths.can_lie_at(work.tray, lower.place, 0, top)
+
+  spec pieces = work.tray.lanes[lower.place.lane][lower.place.block].pieces
+
+  require every i, piece in pieces {
+    not work.log.rules_out(piece.top().rock, top + length_of(pieces[..i]))
+      and not work.log.rules_out(piece.bottom().rock, top + length_of(pieces[..i + 1]) - 1)
+  }
+
+  claim join.log is not :conflicts
+
+  prove work.is_kept(lower.place, top)
 }
 
 // The piece just above a lane's upper marker, if there's one.

@@ -4,6 +4,10 @@ import ./piece { Shape }
 import ./rock_log { Span }
 import ./samples { coal_seam, cut, one_run, tray_of, worked_example }
 
+fn Restoration.join(self, upper: Slot, lower: Slot) -> Join {
+  @joins_above([lower], upper)[0] else panic("there's a piece above it")
+}
+
 fn grades(work: Restoration, lane: Size) -> List<Grade> {
   slots = work.slots(lane)
   List.filled_by(slots.size - 1, i => work.join(slots[i], slots[i + 1]).grade())

@@ -186,6 +186,15 @@ pub fn RockLog.verdict(self, samples: [Sample], tops: Positions) -> Verdict {
   }
 }
 
+// The positions at which a sample doesn't conflict with the log.
+pub fn RockLog.without_conflicts(self, sample: Sample, tops: Positions) -> Positions {
+  claim every top: Int {
+    result.has(top) == (tops.has(top) and not @conflicts(sample.feature, top + sample.offset))
+  }
+
+  @narrow(:not_conflict, sample, tops)
+}
+
 // The positions at which every sample meets the demand.
 fn RockLog.keep(self, demand: Demand, samples: [Sample], tops: Positions) -> Positions {
   claim every top: Int {
