@@ -292,3 +292,57 @@ test "a screen of any size can be drawn" {
   var app = App { work: worked_example() }
   expect press(edit app, each("", "c ", "a", "?"), size).lines().size <= size.1
 }
+
+fn two_runs() -> App {
+  App { work: Restoration { tray: tray_of([10_000, 11_000, 12_000], [[600], [300, 500]]) } }
+}
+
+test "a marker is corrected in one step, and every piece stays in its run" {
+  var app = two_runs()
+  screen = press(edit app, "{down}E\r11.01\r")
+  expect app.work.tray.markers == [10_000, 11_010, 12_000] and layout(app.work.tray) == "1 | 2 3 |"
+  expect screen.contains("Piece 2  300 mm, end A up, within 11.010–11.500 m")
+  expect screen.contains("11.010 m  410 mm missing") and screen.contains("12.000 m  190 mm missing")
+  _ = press(edit app, "u")
+  expect app.work == two_runs().work and app.past.is_empty()
+}
+
+test "any marker can be corrected, until a run is exactly full" {
+  (from, to, expected): (Text, Text, List<Depth>) = each(
+    ("11", "11.2", [10_000, 11_200, 12_000]),
+    ("11", "10.6", [10_000, 10_600, 12_000]),
+    ("10", "10.4", [10_400, 11_000, 12_000]),
+    ("10", "0", [0, 11_000, 12_000]),
+    ("12", "11.8", [10_000, 11_000, 11_800]),
+    ("12", "99999.999", [10_000, 11_000, 99_999_999]),
+  )
+  var app = two_runs()
+  _ = press(edit app, "E\x15{from}\r{to}\r")
+  expect app.work.tray.markers == expected and app.work.tray.lanes == two_runs().work.tray.lanes
+  expect app.form is none
+}
+
+test "a marker's correction is refused with the reason, and nothing changes" {
+  (from, to, reason) = each(
+    ("11", "11.201", "That would overfill run 2 by 1 mm."),
+    ("11", "10.599", "That would overfill run 1 by 1 mm."),
+    ("10", "10.402", "That would overfill run 1 by 2 mm."),
+    ("12", "11.797", "That would overfill run 2 by 3 mm."),
+    ("11", "12", "That would reach or pass the marker at 12.000 m."),
+    ("11", "13", "That would reach or pass the marker at 12.000 m."),
+    ("11", "10", "That would reach or pass the marker at 10.000 m."),
+    ("12", "9", "That would reach or pass the marker at 11.000 m."),
+    ("11", "11.000", "The marker is already at that depth."),
+    ("11.5", "11.5", "There's no marker at that depth."),
+    ("11", "", "Give a depth in meters"),
+  )
+  var app = two_runs()
+  expect press(edit app, "E\x15{from}\r{to}\r").contains(reason)
+  expect app.work == two_runs().work and app.past.is_empty()
+}
+
+test "a refused correction goes back to the depth that's at fault" {
+  var app = two_runs()
+  _ = press(edit app, each("E\x1511\r11.3\r\x7f1\r", "E\x1511.5\r11.1\r\x7f\x7f\r\r"))
+  expect app.work.tray.markers == [10_000, 11_100, 12_000]
+}
