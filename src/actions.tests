@@ -43,6 +43,7 @@ pub type Action =
   | toggle_fit
   | add_marker(Decimeter)
   | remove_marker(Decimeter)
+  | correct_marker(Decimeter?, Decimeter)  // With none, she keeps the marker that's offered.
   | log(Decimeter, Decimeter, Kind?)
   | add(Sketch)
   | correct(Field, Sketch)
@@ -65,6 +66,8 @@ pub fn Action.keys(self, has_selection: Bool) -> Text {
     :toggle_fit => "c"
     :add_marker(depth) => "m{meters(depth)}\r{escape}"
     :remove_marker(depth) => "M\x15{meters(depth)}\r{escape}"
+    :correct_marker(from, to) =>
+      "E{from.map(depth => "\x15{meters(depth)}") else ""}\r{meters(to)}\r{escape}"
     :log(top, bottom, kind) =>
       "l\x15{meters(top)}\r{meters(bottom)}\r{kind?.name else ""}\r{escape}"
     :add(sketch) => "a{sketch.typed().join("\r")}\r{escape}"

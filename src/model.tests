@@ -94,6 +94,14 @@ pub fn Model.apply(edit self, action: Action) {
     }
     :add_marker(depth) => if not desk.markers.has(100 * depth) { @add_marker(100 * depth) }
     :remove_marker(depth) => if desk.markers.find(100 * depth) is some(at) { @remove_marker(at) }
+    :correct_marker(from, to) => {
+      marker = from.map(depth => 100 * depth) else desk.markers.get(@now.lane)
+      if desk.markers.find_where(each => each == marker) is some(at) {
+        desk.markers[at] = 100 * to
+        is_in_order = desk.markers.is_sorted() and desk.markers.count(each => each == 100 * to) == 1
+        if is_in_order and marker != 100 * to { _ = @propose(desk) }
+      }
+    }
     :log(top, bottom, kind) => if top < bottom {
       for depth in 100 * top..100 * bottom by 100 {
         if kind is some(named) {
@@ -121,6 +129,7 @@ pub fn Model.apply(edit self, action: Action) {
 
   opens_form = action is :add_marker(_)
     | :remove_marker(_)
+    | :correct_marker(_, _)
     | :log(_, _, _)
     | :add(_)
     | :correct(_, _)

@@ -254,7 +254,7 @@ test "the rules hold whatever is pressed, and all of it can be undone" (
   var app = App { work: start.work() }
   for action in actions {
     (pieces_before, fits_before) = (measurements(app.work), fits(app.work))
-    selected = app.selected()?.piece.number
+    (selected, lanes_before) = (app.selected()?.piece.number, app.work.tray.lanes)
     _ = press(edit app, action.keys(selected is not none), size: (20, 6))
     tray = app.work.tray
     screen = press(edit app, "", size: (80, 10 + 4 * tray.lanes.size + tray.pieces().size))
@@ -270,6 +270,7 @@ test "the rules hold whatever is pressed, and all of it can be undone" (
       else => expect pieces == pieces_before
     }
 
+    if action is :correct_marker(_, _) { expect tray.lanes == lanes_before }
     if action is not :toggle_fit | :undo | :redo { expect fits(app.work) == fits_before }
     expect tray_file.decode(tray_file.encode(app.work)) == app.work
     for run in 0..tray.markers.size - 1 {
