@@ -30,6 +30,7 @@
    otherwise by more than the allowance.
 7. What I've saved comes back as I left it, and a file that can't be read is never overwritten.
 8. No two pieces have the same number.
+9. Correcting a marker never moves a piece or overfills a run.
 
 ## Other rules
 - A range runs from a piece's shallowest possible top to its deepest possible bottom.

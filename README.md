@@ -33,6 +33,7 @@ In the example, press `↓` `↓` to reach the loose pieces, and `1` to send the
 | Key | What it does |
 |-|-|
 | `m`, `M` | Add depth markers, in meters, or remove one. Include the tray's two ends. |
+| `E` | Correct a marker's depth. Every piece stays in its run, so it's refused if the marker would reach or pass another, or a run would be overfilled. |
 | `l` | Enter the original log, an interval at a time. |
 | `a`, `e`, `x` | Add pieces, edit one or remove one. Lengths are in millimeters, and angles in degrees to the core's axis. |
 | Arrows, `g` | Select a piece, or go to one by its number. |
@@ -74,6 +75,9 @@ Of every tray, including one that's read from a file:
 - Pieces with confirmed fits move whole and flip whole, and the same ends touch after a flip.
 - Moving, flipping, confirming, releasing and changing markers never lose, copy or resize a piece.
   Adding, correcting or removing one leaves the others alone.
+- Correcting a marker changes that marker and nothing else, so no piece moves. It's refused exactly
+  when there's no such marker, the depth is the same, it would reach or pass another, or a run would
+  be overfilled. The run and the excess that it then gives are right, and nothing changes.
 - A log entry replaces what the log says at its own depths, and at no others.
 - An unconfirmed join is good exactly when its angles are within 5°, and the log has its two rocks
   meeting within 10 mm of a depth where the two pieces could touch. It conflicts with the log exactly
@@ -97,7 +101,7 @@ it returns, and not that the program never panics.
 ## What's only tested
 - That each key asks for the right change, and that undo and redo step through those changes.
   Generated keys on generated trays are compared with a plain model, src/model.tests. That also
-  covers which run a piece ends up in when a marker changes, and in what order.
+  covers which run a piece ends up in when a marker is added or removed, and in what order.
 - That end A is the upper one until a piece is flipped, which pieces are taken as neighbors, and the
   whole table of grades below good.
 - Reading what's typed, and that a correction changes only the field that was retyped.

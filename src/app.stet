@@ -1,7 +1,7 @@
 // The state of the interface, and what the curator can do to it. Nothing here knows about keys or
 // the screen.
 import ./form { Form, Mistake }
-import ./measure { length_text }
+import ./measure { length_text, meters_text }
 import ./piece { Number }
 import ./restoration { Restoration, Slot }
 import ./tray { Place, Refusal }
@@ -42,6 +42,7 @@ pub type Command =
   | remove_piece
   | find_piece
   | add_marker
+  | correct_marker
   | remove_marker
   | record_log
 
@@ -77,6 +78,7 @@ fn App.dispatch(edit self, command: Command) {
     :remove_piece => @remove_piece()
     :find_piece => @form = form.search()
     :add_marker => @form = form.new_marker()
+    :correct_marker => @form = form.marker_correction(@work.tray.markers.get(@cursor.lane))
     :remove_marker => @form = form.marker_removal(@work.tray.markers.get(@cursor.lane))
     :record_log => {
       logged_to = @work.log.intervals.last()?.span.bottom
@@ -130,10 +132,7 @@ fn App.carry_across(edit self, from: Place, step: Int) {
   var lane = from.lane + step
   while 0 <= lane < @work.tray.lanes.size {
     @send(lane) catch :too_long(excess) {
-      if @notice.is_empty() {
-        @notice = "That would overfill run {lane + 1} by {length_text(excess)}."
-      }
-
+      if @notice.is_empty() { @notice = explain(:overfills(lane, excess)) }
       lane += step
       continue
     }
@@ -203,6 +202,9 @@ fn explain(refusal: Refusal) -> Text {
     :marker_exists => "There's already a marker at that depth."
     :no_such_marker => "There's no marker at that depth."
     :is_fitted => "Release this piece's fits first."
+    :same_depth => "The marker is already at that depth."
+    :reaches_marker(depth) => "That would reach or pass the marker at {meters_text(depth)} m."
+    :overfills(run, excess) => "That would overfill run {run + 1} by {length_text(excess)}."
   }
 }
 
@@ -238,7 +240,19 @@ fn App.carry_out(edit self, filled: Form) -> Form? {
     :add_marker => {
       depth = filled.depth(0)
       @change_markers((edit work) => work.tray.add_marker(depth))
-      Form { ..form.new_marker(), note: "Added {measure.meters_text(depth)} m. {@notice}" }
+      Form { ..form.new_marker(), note: "Added {meters_text(depth)} m. {@notice}" }
+    }
+    :correct_marker => {
+      (from, to) = (filled.depth(0), filled.depth(1))
+      @change((edit work) => work.tray.correct_marker(from, to)) catch refusal {
+        fail Mistake {
+          field: if refusal is :no_such_marker { 0 } else { 1 },
+          message: explain(refusal),
+        }
+      }
+
+      @notice = "Corrected the marker from {meters_text(from)} m to {meters_text(to)} m."
+      none
     }
     :remove_marker => {
       depth = filled.depth(0)

@@ -3,7 +3,14 @@ import ./measure { Angle, Depth, meters_text }
 import ./piece { End, Number, Piece, Rock, Shape, parse_rock }
 import ./rock_log { Span }
 
-pub type Purpose = add_piece | correct_piece | find_piece | add_marker | remove_marker | record_log
+pub type Purpose =
+  | add_piece
+  | correct_piece
+  | find_piece
+  | add_marker
+  | correct_marker
+  | remove_marker
+  | record_log
 
 pub data Field { label: Text, hint: Text, value: Text = "" }
 
@@ -40,6 +47,11 @@ pub fn search() -> Form {
 
 pub fn new_marker() -> Form {
   Form { purpose: :add_marker, title: "Add a depth marker", fields: [depth_field("Depth", none)] }
+}
+
+pub fn marker_correction(likely: Depth?) -> Form {
+  fields: List<Field> = [depth_field("Depth", likely), depth_field("New depth", none)]
+  Form { purpose: :correct_marker, title: "Correct a marker", fields }
 }
 
 pub fn marker_removal(likely: Depth?) -> Form {

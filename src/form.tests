@@ -52,5 +52,6 @@ test "a mistake names the field that it's in" {
 
 test "a depth that's filled in for her reads back exactly" (depth: Depth) {
   expect marker_removal(depth).depth(0) == depth and log_entry(depth).depth(0) == depth
+  expect marker_correction(depth).depth(0) == depth
   expect log_entry(depth).logged() fails Mistake { field: 1, .. }
 }

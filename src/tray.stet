@@ -31,7 +31,14 @@ pub spec fn core_in(blocks: [Block]) -> Int {
 pub data Place { lane: Size, block: Size }
 
 // Why a change wasn't made.
-pub type Refusal = too_long(excess: Int) | marker_exists | no_such_marker | is_fitted
+pub type Refusal =
+  | too_long(excess: Int)
+  | marker_exists
+  | no_such_marker
+  | is_fitted
+  | same_depth
+  | reaches_marker(Depth)
+  | overfills(run: Size, excess: Int)
 
 pub fn Tray.new() -> Tray { Tray {} }
 
@@ -300,6 +307,37 @@ fn split(blocks: [Block], room_above: Int, room_below: Int) -> Split {
   }
 
   Split { above: blocks, across: [], below: [] }
+}
+
+// Gives a marker another depth, and leaves every piece where it is.
+pub fn Tray.correct_marker(edit self, from: Depth, to: Depth) {
+  spec wanted = (old @markers).map(marker => if marker == from { to } else { marker })
+  claim @lanes == old @lanes
+  claim @markers == if succeeds { wanted } else { old @markers }
+
+  // It's refused exactly when it would change nothing, or would leave a run with no length or with
+  // too little for its pieces.
+  claim succeeds
+    == ((old @markers).has(from) and to != from and every run in 0..wanted.size - 1 {
+      wanted[run] < wanted[run + 1] and core_in(@lanes[run]) <= wanted[run + 1] - wanted[run]
+    })
+
+  claim if fails :overfills(run, excess) {
+    excess > 0 and excess == core_in(@lanes[run]) - (wanted[run + 1] - wanted[run])
+  }
+
+  at = @markers.find(from) else fail Refusal.no_such_marker
+  if to == from { fail Refusal.same_depth }
+
+  // Only the run that the marker moves into gets shorter.
+  (neighbor, run) = if to < from { (at - 1, at - 1) } else { (at + 1, at) }
+  if @markers.get(neighbor) is some(limit) {
+    shift = (to - from).abs()
+    if shift >= (limit - from).abs() { fail Refusal.reaches_marker(limit) }
+    if shift > @missing(run) { fail Refusal.overfills(run, shift - @missing(run)) }
+  }
+
+  @markers[at] = to
 }
 
 // The runs on both sides of the marker become one. If there's only one, its blocks go loose.

@@ -25,6 +25,7 @@ const bindings: List<(Key, Command)> = [
   (:char('x'), :remove_piece),
   (:char('g'), :find_piece),
   (:char('m'), :add_marker),
+  (:char('E'), :correct_marker),
   (:char('M'), :remove_marker),
   (:char('l'), :record_log),
 ]
@@ -35,9 +36,10 @@ const help = """
   1-9    send it to that run          x  remove the piece
   0      set it loose                 g  go to a piece's number
   f      flip it                      m  add depth markers
-  c      confirm its fit with the     M  remove a marker
-         next piece, or release it    l  enter the original log
-  u, r   undo, redo                   q  quit; saving is automatic
+  c      confirm its fit with the     E  correct a marker's depth
+         next piece, or release it    M  remove a marker
+  u, r   undo, redo                   l  enter the original log
+  q      quit; saving is automatic
 
   Depth increases to the right. Under each piece are its break
   angles, and its arrow points from end A to end B.
