@@ -347,3 +347,11 @@ test "a refused correction goes back to the depth that's at fault" {
   _ = press(edit app, each("E\x1511\r11.3\r\x7f1\r", "E\x1511.5\r11.1\r\x7f\x7f\r\r"))
   expect app.work.tray.markers == [10_000, 11_100, 12_000]
 }
+
+test "a marker that's added among pieces says that the split is a guess, and where it is" {
+  var app = two_runs()
+  screen = press(edit app, "{down}M\rm11.01\r")
+  expect layout(app.work.tray) == "1 2 | 3 |" and screen.contains("The split is a guess.")
+  expect screen.contains("Piece 2 is the last above")
+    and screen.contains("Piece 3 is the first below")
+}
