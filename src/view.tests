@@ -355,3 +355,24 @@ test "a marker that's added among pieces says that the split is a guess, and whe
   expect screen.contains("Piece 2 is the last above")
     and screen.contains("Piece 3 is the first below")
 }
+
+test "every split of a run's pieces, and nothing else, is called a guess" (start: Start) {
+  set_time_limit(120s)
+  before = start.work().tray
+  for depth in 9450..=12_550 by 310 {
+    if before.markers.has(depth) { continue }
+
+    var app = App { work: start.work() }
+    screen = press(edit app, "m{measure.meters_text(depth)}\r")
+    run = before.markers.count(marker => marker < depth) - 1
+    is_split = 0 <= run < before.markers.size - 1 and not before.lanes[run].is_empty()
+    expect screen.contains("The split is a guess.") == is_split
+
+    above = if is_split { app.work.tray.pieces_in(run).last() } else { none }
+    below = if is_split { app.work.tray.pieces_in(run + 1).first() } else { none }
+    for (piece, words) in [(above, "is the last above"), (below, "is the first below")] {
+      expect screen.contains(words) == (piece is not none)
+      if piece is some(named) { expect screen.contains("Piece {named.number} {words}") }
+    }
+  }
+}
