@@ -7,10 +7,6 @@
   as one. Such a join is still graded.
 - **Should the log narrow the depth ranges?** We say no. A log can be wrong, so it only grades.
 - **Are 5° and 15° the right limits for a grade?** They're our guess, and are set in src/grade.stet.
-- **Should she say where a new marker goes among a run's pieces?** We keep as many above it as fit,
-  and don't say that it's a guess. So removing the example's 121.5 m marker and adding 121.51 can
-  take piece 7 into run 1, with a range that misses its true depth. We could ask, or let her edit a
-  marker's depth.
 - **Should a loose piece's range leave out runs that have no room for it?** We say no, since what's
   in them may be wrong. So two loose pieces can have a good join at a depth in a complete run.
 - **Where should work go that can't be saved?** We print it at the end, so it's lost if she closes

@@ -62,6 +62,12 @@ so. Otherwise the log can't say, as also for a block with no range.
 | up to 15° | ~ fair | ? weak, or ✗ poor if the rocks differ | ✗ poor |
 | more | ✗ poor | ✗ poor | ✗ poor |
 
+## Limits
+- A marker that's added inside a run splits its pieces by a guess: as many as fit stay above it. A
+  piece may end up in the wrong run, with a range that misses its true depth. The form says so, and
+  names the last piece above the marker and the first below, so that she can check them. To change a
+  marker's depth, use `E`, which moves nothing.
+
 ## What's proved
 Of every tray, including one that's read from a file:
 - The pieces between two markers never total more than the distance between them. A move or a

@@ -239,8 +239,11 @@ fn App.carry_out(edit self, filled: Form) -> Form? {
     }
     :add_marker => {
       depth = filled.depth(0)
+      run = @work.tray.markers.count(marker => marker < depth) - 1
+      is_guess = 0 <= run < @work.tray.loose_lane() and not @work.tray.lanes[run].is_empty()
       @change_markers((edit work) => work.tray.add_marker(depth))
-      Form { ..form.new_marker(), note: "Added {meters_text(depth)} m. {@notice}" }
+      guess = if is_guess { @describe_split(run) } else { "" }
+      Form { ..form.new_marker(), note: "Added {meters_text(depth)} m. {@notice}{guess}" }
     }
     :correct_marker => {
       (from, to) = (filled.depth(0), filled.depth(1))
@@ -275,4 +278,18 @@ fn App.change_markers(edit self, apply: fn(edit Restoration) fails Refusal) {
   @change(apply)
   displaced = @work.tray.pieces_in(@work.tray.loose_lane()).size - loose_before
   @notice = if displaced > 0 { "{displaced.with_noun("piece", "pieces")} went loose." } else { "" }
+}
+
+// The form's lines about a run that has just been split from the one below it.
+fn App.describe_split(self, run: Size) -> Text {
+  var lines = "\nThe split is a guess."
+  if @work.tray.pieces_in(run).last() is some(piece) {
+    lines.add("\nPiece {piece.number} is the last above the marker.")
+  }
+
+  if @work.tray.pieces_in(run + 1).first() is some(piece) {
+    lines.add("\nPiece {piece.number} is the first below the marker.")
+  }
+
+  lines
 }
