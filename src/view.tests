@@ -1,6 +1,6 @@
 import ./actions { Actions, Start }
 import ./samples { layout, tray_of, worked_example }
-import ./measure { Depth }
+import ./measure { Depth, Length }
 import ./piece { End, Number, Piece }
 import ./restoration { Restoration }
 import ./screens { down, escape, left, press, right, up }
@@ -103,8 +103,17 @@ test "a held piece moves with the arrows, until it's put down" {
 
 test "a held piece passes over a run that has no room, and says so" {
   var app = App { work: Restoration { tray: tray_of([0, 500, 600], [[], [], [200]]) } }
-  expect press(edit app, "{down}{down} {up}").contains("overfill run 2 by 100 mm")
+  expect press(edit app, "{down}{down} {up}").contains("It went to run 1, since run 2 had no room.")
   expect layout(app.work.tray) == "1 | |"
+}
+
+test "a held piece that passes over runs says where it went, and the first that it skipped" {
+  (lengths, notice, expected): (List<List<Length>>, Text, Text) = each(
+    ([[300], [900]], "It went to run 3, since run 2 had no room.", "| 2 | 1 |"),
+    ([[300], [900], [701]], "It went loose, since run 2 had no room.", "| 2 | 3 | 1"),
+  )
+  var app = App { work: Restoration { tray: tray_of([10_000, 11_000, 12_000, 13_000], lengths) } }
+  expect press(edit app, " {down}").contains(notice) and layout(app.work.tray) == expected
 }
 
 test "of several runs that have no room, the notice names the nearest" {
