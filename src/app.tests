@@ -1,6 +1,6 @@
 import ./actions { Action, Actions, Start }
 import ./model { Desk, Model, Snapshot }
-import ./screens { press }
+import ./screens { down, press, up }
 
 // Takes each action in the program and in the model, and compares them.
 fn check_against_model(start: Start, actions: [Action]) {
@@ -25,4 +25,29 @@ test "each key does what it does in a plain model" (start: Start, actions: Actio
 test "a long session agrees with the model too" (start: Start, actions: [Action; 80]) {
   set_time_limit(120s)
   check_against_model(start, actions)
+}
+
+test "a carry reads as a refusal only if nothing moved, and a jump says where it went" (
+  start: Start,
+) {
+  set_time_limit(120s)
+  work = start.work()
+  for piece in work.tray.pieces() {
+    for (key, step) in [(up, -1), (down, 1)] {
+      var app = App { work }
+      _ = press(edit app, "g{piece.number}\r ", size: (20, 6))
+      next = app.cursor.lane + step
+      _ = press(edit app, key, size: (20, 6))
+      lane = app.cursor.lane
+      if app.work == work {
+        expect app.notice.starts_with("That would overfill run {next + 1} ")
+          == (0 <= next < work.tray.lanes.size)
+      } else if lane == next {
+        expect app.notice == ""
+      } else {
+        went = if lane == work.tray.loose_lane() { "loose" } else { "to run {lane + 1}" }
+        expect app.notice == "It went {went}, since run {next + 1} had no room."
+      }
+    }
+  }
 }
