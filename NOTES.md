@@ -38,7 +38,9 @@
 - Only ends and joins are compared with the log, so a bed that lies wholly inside a piece isn't.
 - Any two neighbors in a lane can be confirmed, even with a poor grade, since the curator has them in
   her hands. A piece with a confirmed fit can't be removed until that's released.
-- A held piece that's moved up or down goes to the end of the next lane that has room for it.
+- A held piece that's moved up or down goes to the end of the next lane that has room for it. If it
+  skips any runs, the notice says where it went and the first that it skipped. If no lane that way
+  has room, it stays, and the notice says by how much it would overfill the nearest.
 - A marker that's added inside a run keeps as many pieces above it as fit, and puts the rest below.
   If they don't fit there, the first of them goes loose, with any that are confirmed with it.
 - Removing a marker joins its two runs. If it's the first or the last, its run's pieces go loose.

@@ -129,12 +129,18 @@ fn App.carry(edit self, direction: Direction) {
 
 // Takes a block to the next lane in this direction that has room for it.
 fn App.carry_across(edit self, from: Place, step: Int) {
-  var lane = from.lane + step
+  next = from.lane + step
+  var lane = next
   while 0 <= lane < @work.tray.lanes.size {
     @send(lane) catch :too_long(excess) {
-      if @notice.is_empty() { @notice = explain(:overfills(lane, excess)) }
+      if lane == next { @notice = explain(:overfills(lane, excess)) }
       lane += step
       continue
+    }
+
+    if lane != next {
+      went = if lane < @work.tray.loose_lane() { "to run {lane + 1}" } else { "loose" }
+      @notice = "It went {went}, since run {next + 1} had no room."
     }
 
     return
