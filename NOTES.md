@@ -1,20 +1,7 @@
 # Notes
 
 ## Open questions
-- **Can core lie above the first marker, or below the last?** SPEC.md doesn't say. We take it that it
-  can't, so the curator enters the depths written on the tray's two ends as markers too.
-- **Can a confirmed fit span a marker?** We say no, since the pieces could then neither move nor flip
-  as one. Such a join is still graded.
-- **Should the log narrow the depth ranges?** We say no. A log can be wrong, so it only grades.
-- **Are 5° and 15° the right limits for a grade?** They're our guess, and are set in src/grade.stet.
-- **Should a loose piece's range leave out runs that have no room for it?** We say no, since what's
-  in them may be wrong. So two loose pieces can have a good join at a depth in a complete run.
-- **Where should work go that can't be saved?** We print it at the end, so it's lost if she closes
-  the terminal and doesn't quit. A second file would keep it, but the program may only write FILE.
-- **Should a rock's name keep its spelling?** We keep just the form that's compared, so "Weißstein"
-  is saved as "weissstein", and "ψαμμίτης" as "ψαμμίτησ". We could keep what was typed beside it.
-- **Do trays have more than seven rocks?** The eighth has the first one's pattern, and only color
-  tells them apart. The legend is one line, which holds about six. Both could be larger.
+None.
 
 ## Rules that must always hold
 1. The pieces between two markers never total more than the distance between them.
@@ -29,9 +16,14 @@
 9. Correcting a marker never moves a piece or overfills a run.
 
 ## Other rules
+- No core lies above the first marker or below the last, so the tray's two ends are markers too.
+- No confirmed fit spans a marker. Such a join is still graded.
+- The log only grades, and never narrows a range.
+- A grade's limits on the angles are 5° and 15°.
 - A range runs from a piece's shallowest possible top to its deepest possible bottom.
-- A loose piece's range is the whole tray, less the pieces that are confirmed with it. It has none
-  while there are fewer than two markers, or if it's longer than the tray.
+- A loose piece's range is the whole tray, less the pieces that are confirmed with it, and includes
+  runs that are full. It has none while there are fewer than two markers, or if it's longer than the
+  tray.
 - A run's missing length includes any of its pieces that are still loose.
 - Each piece, each unconfirmed join and each confirmed block is compared with the log by itself, at
   its own best depth. So two may both agree, and yet need the missing core to be in different places.
@@ -47,6 +39,7 @@
 - A new log interval replaces whatever it overlaps, and one with no rock erases it.
 - Rock names are free text, and are kept in lower case, with ß as ss and ς as σ, even if they come
   from a file that was written by hand. A file with a blank one is refused.
+- There are seven patterns for rocks, and then they repeat.
 - A new piece gets the lowest number that isn't in use.
 - Distances are whole millimeters, and depths are from 0 to 99999.999 m.
 - The file is written only after a change. Until then, one that was edited by hand keeps its old

@@ -67,6 +67,12 @@ so. Otherwise the log can't say, as also for a block with no range.
   piece may end up in the wrong run, with a range that misses its true depth. The form says so, and
   names the last piece above the marker and the first below, so that she can check them. To change a
   marker's depth, use `E`, which moves nothing.
+- Work that can't be saved is only printed, as JSON, when the program ends. So it's lost if she closes
+  the terminal and doesn't quit.
+- Rock names are respelled, since only the form that's compared is kept. "Weißstein" is saved as
+  "weissstein", and "ψαμμίτης" as "ψαμμίτησ".
+- There are seven patterns. The eighth rock has the first one's, and only color tells them apart. The
+  legend is one line, which holds about six.
 
 ## What's proved
 Of every tray, including one that's read from a file:
