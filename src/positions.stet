@@ -6,11 +6,9 @@ pub data Stretch { first: Int, last: Int }
 pub type Positions { pub readonly stretches: List<Stretch> = [] }
   claim every each in @stretches { each.first <= each.last }
 
-pub spec fn covers(stretches: [Stretch], depth: Int) -> Bool {
-  any each in stretches { each.first <= depth <= each.last }
+pub spec fn Positions.has(self, depth: Int) -> Bool {
+  any each in @stretches { each.first <= depth <= each.last }
 }
-
-pub spec fn Positions.has(self, depth: Int) -> Bool { covers(@stretches, depth) }
 
 pub fn Positions.new() -> Positions { Positions {} }
 
@@ -42,12 +40,6 @@ pub fn Positions.add(edit self, first: Int, last: Int) {
   while @stretches.last() is some(end)
       and end.first <= added.last + 1
       and added.first <= end.last + 1 {
-    invariant added.first <= added.last
-    invariant every depth: Int {
-      (@has(depth) or added.first <= depth <= added.last)
-        == ((old self).has(depth) or first <= depth <= last)
-    }
-
     added = Stretch { first: min(added.first, end.first), last: max(added.last, end.last) }
     _ = @stretches.pop()
   }

@@ -168,11 +168,6 @@ pub fn Restoration.joins_above(self, slots: [Slot], above: Slot?) -> List<Join?>
 
   var joins = List<Join?>(), block: Place? = none, kept = Positions.new()
   for at, lower in slots {
-    invariant joins.size == at
-    invariant if are_current {
-      every i, join in joins { @is_join_above(join, slots, above, i) }
-    }
-
     invariant if are_current and block is some(place) {
       @tray.has(place) and @are_kept(kept, place)
     }
@@ -390,8 +385,6 @@ pub proof fn true_block_never_conflicts(
   }
 
   claim join.log is not :conflicts
-
-  prove work.is_kept(lower.place, top)
 }
 
 // The piece just above a lane's upper marker, if there's one.

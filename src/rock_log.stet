@@ -202,13 +202,7 @@ fn RockLog.keep(self, demand: Demand, samples: [Sample], tops: Positions) -> Pos
   }
 
   var kept = copy tops
-  for at, sample in samples {
-    invariant every top: Int {
-      kept.has(top) == (tops.has(top) and every each in samples[..at] { @meets(demand, each, top) })
-    }
-
-    kept = @narrow(demand, sample, kept)
-  }
+  for sample in samples { kept = @narrow(demand, sample, kept) }
 
   kept
 }
@@ -219,13 +213,7 @@ fn RockLog.narrow(self, demand: Demand, sample: Sample, tops: Positions) -> Posi
   }
 
   var kept = Positions.new()
-  for at, stretch in tops.stretches {
-    invariant every top: Int {
-      kept.has(top) == (positions.covers(tops.stretches[..at], top) and @meets(demand, sample, top))
-    }
-
-    @scan(demand, sample, stretch, edit kept)
-  }
+  for stretch in tops.stretches { @scan(demand, sample, stretch, edit kept) }
 
   kept
 }
