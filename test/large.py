@@ -13,17 +13,23 @@ import time
 
 PROGRAM = os.environ["PROGRAM"]
 RUNS = 300
+LOOSE = 1000
 LAST_MARKER = 99_999_999
 markers = [LAST_MARKER - 1500 * (RUNS - i) for i in range(RUNS + 1)]
 
 
-def block(number):
+def piece(number):
     a, b = {"rock": "shale", "angle": number % 91}, {"rock": "coal", "angle": 45}
-    return {"pieces": [{"number": number, "length_mm": 140, "a": a, "b": b, "is_flipped": False}]}
+    return {"number": number, "length_mm": 140, "a": a, "b": b, "is_flipped": False}
 
 
-# Each lane has ten pieces, including the loose one.
-lanes = [{"blocks": [block(10 * lane + i) for i in range(1, 11)]} for lane in range(RUNS + 1)]
+# Each run has ten pieces.
+lanes = [
+    {"blocks": [{"pieces": [piece(10 * lane + i)]} for i in range(1, 11)]} for lane in range(RUNS)
+]
+
+# The loose pieces are confirmed as one block, which is compared with the whole log.
+lanes.append({"blocks": [{"pieces": [piece(10 * RUNS + i) for i in range(1, LOOSE + 1)]}]})
 log = [{"top_mm": top, "bottom_mm": top + 1000, "rock": "shale"} for top in markers[:-1]]
 with open("tray.json", "w") as file:
     json.dump({"markers_mm": markers, "lanes": lanes, "log": log}, file)
@@ -51,9 +57,10 @@ def saved_loose_count():
 try:
     wait_until(lambda: b"Run 1" in screen)
 
-    # Confirm the fit of pieces 2991 and 2992, flip them, and set piece 1 loose.
-    os.write(keyboard, b"g2991\rcfg1\r0")
-    wait_until(lambda: saved_loose_count() == 11)
+    # Confirm the fit of pieces 2991 and 2992, flip them, raise the first marker by 1 mm, and set
+    # piece 1 loose.
+    os.write(keyboard, b"g2991\rcfg1\rE\r99549.998\r0")
+    wait_until(lambda: saved_loose_count() == 2)
 finally:
     # It gets no chance to save on its way out.
     program.kill()
@@ -61,10 +68,10 @@ finally:
 
 report = subprocess.run([PROGRAM, "--csv", "tray.json"], check=True, capture_output=True, text=True)
 rows = list(csv.reader(report.stdout.splitlines()))[1:]
-assert len(rows) == 10 * (RUNS + 1) + RUNS
+assert len(rows) == 10 * RUNS + LOOSE + RUNS
 assert [row[:6] for row in rows if row[0] == str(RUNS)][:2] == [
     ["300", "2992", "140", "99998.499", "99998.739", "B"],
     ["300", "2991", "140", "99998.639", "99998.879", "B"],
 ]
-assert ["1", "missing", "240"] in [row[:3] for row in rows]
-assert rows[-1][:5] == ["loose", "1", "140", "99549.999", "99999.999"]
+assert ["1", "missing", "241"] in [row[:3] for row in rows]
+assert rows[-1][:5] == ["loose", "1", "140", "99549.998", "99999.999"]
