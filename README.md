@@ -53,8 +53,8 @@ rock at its very depth, and otherwise the log can't say. The allowance changes n
 
 Confirmed pieces lie at one position together. Of the positions where their block could lie, those
 are kept where neither of its outer ends, and none of its joins, conflicts with the log. A confirmed
-join agrees if it agrees at a kept position. If none is kept, they all conflict, and the details say
-so. Otherwise the log can't say, as also for a block with no range.
+join agrees if it agrees at a kept position. If none is kept, all the block's joins conflict, and the
+details say so. Otherwise the log can't say, as also for a block with no range.
 
 | Angles differ by | The log agrees | The log can't say | The log conflicts |
 |-|-|-|-|
@@ -76,7 +76,7 @@ so. Otherwise the log can't say, as also for a block with no range.
 
 ## What's proved
 Of every tray, including one that's read from a file:
-- The pieces between two markers never total more than the distance between them. A move or a
+- The pieces between two markers never total more than the distance between them. A piece's move or
   correction is refused exactly when it would break that, and then nothing changes.
 - No two pieces have the same number, and a new piece gets the lowest one that's free.
 - A run's missing length is exactly that distance less its pieces, and each of its pieces has a
@@ -116,6 +116,7 @@ it returns, and not that the program never panics.
   covers which run a piece ends up in when a marker is added or removed, and in what order.
 - That end A is the upper one until a piece is flipped, which pieces are taken as neighbors, and the
   whole table of grades below good.
+- What the notices and the forms say, and when the details say that a block conflicts with the log.
 - Reading what's typed, and that a correction changes only the field that was retyped.
 - That the screen, the file and the CSV show the proved lengths, ranges and grades, and that the log
   is drawn at the right depths. The grades in the lanes and the CSV are compared with a model that
