@@ -14,6 +14,10 @@ None.
 7. What I've saved comes back as I left it, and a file that can't be read is never overwritten.
 8. No two pieces have the same number.
 9. Correcting a marker never moves a piece or overfills a run.
+10. The list of an end's mates has exactly the candidates that fit in its lane, and that the angles
+    and the log wouldn't make poor. Enter gives the join the grade that its row showed.
+11. A ruling stays with its own two ends, and their join is poor until I take it back.
+12. Bringing a mate never overfills a run, parts confirmed pieces or reorders any others.
 
 ## Other rules
 - No core lies above the first marker or below the last, so the tray's two ends are markers too.
@@ -33,6 +37,13 @@ None.
 - A held piece that's moved up or down goes to the end of the next lane that has room for it. If it
   skips any runs, the notice says where it went and the first that it skipped. If no lane that way
   has room, it stays, and the notice says by how much it would overfill the nearest.
+- A mate's row has the grade of an unconfirmed join. After `c` it's judged with its whole block, so
+  its grade may differ.
+- A pair that's ruled out is left out of the list like any other, if it would overfill the run or be
+  poor anyway. The ruling stays.
+- Ruled-out rows are ordered by the grade that they'd have with no ruling.
+- While the list is open, only its own keys work. In an empty one, only Esc does anything.
+- Enter on a mate that's already in place only selects it, and what was undone can still be redone.
 - A marker that's added inside a run keeps as many pieces above it as fit, and puts the rest below.
   If they don't fit there, the first of them goes loose, with any that are confirmed with it.
 - Removing a marker joins its two runs. If it's the first or the last, its run's pieces go loose.
@@ -44,6 +55,8 @@ None.
 - Distances are whole millimeters, and depths are from 0 to 99999.999 m.
 - The file is written only after a change. Until then, one that was edited by hand keeps its old
   ranges, though the screen and the CSV have the new ones.
+- A file may give a ruling's ends in either order, and a ruling that it repeats counts once. A tray
+  with no rulings is saved as it was before there were any.
 - Undo reaches back to when the program was started.
 - A save that fails is shown and tried again. If it still fails at the end, the tray is printed as
   JSON, and the exit code is 1. A file that another program has changed is never overwritten.
