@@ -28,6 +28,8 @@ pub fn Piece.bottom(self) -> End {
   if @is_flipped { @shape.a } else { @shape.b }
 }
 
+pub type Side = top | bottom
+
 // Pieces that are confirmed as fitting together, from the top down. A piece with no confirmed fit
 // is a block of one. The tray only moves and flips whole blocks.
 pub data Block { pieces: List<Piece> } where pieces.size > 0

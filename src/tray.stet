@@ -1,6 +1,6 @@
 // The tray, and every change that can be made to it.
 import ./measure { Depth }
-import ./piece { Block, Number, Piece, Shape }
+import ./piece { Block, Number, Piece, Shape, Side }
 
 // A lane is a row of blocks, from the top down. Lane i is the run of core between markers i and
 // i + 1. One more lane comes last, for the loose pieces that haven't been placed.
@@ -29,6 +29,9 @@ pub spec fn core_in(blocks: [Block]) -> Int {
 
 // The position of a block.
 pub data Place { lane: Size, block: Size }
+
+// One of a block's two outer ends.
+pub data Face { place: Place, side: Side }
 
 // Why a change wasn't made.
 pub type Refusal =
@@ -188,6 +191,22 @@ pub fn Tray.flip(edit self, place: Place) {
   claim without(@lanes, place) == without(old @lanes, place) and @markers == old @markers
 
   @lanes[place.lane][place.block] = @block(place).flipped()
+}
+
+// Where a block ends up if it's taken from `from`, and put directly against another block's end.
+pub fn destination(from: Place, target: Face) -> Place {
+  (lane, at) = (target.place.lane, target.place.block)
+  above = if from.lane == lane and from.block < at { at - 1 } else { at }
+  Place { lane, block: if target.side is :top { above } else { above + 1 } }
+}
+
+// Moves the mate's block, and flips it if need be, so that the two ends touch.
+pub fn Tray.bring(edit self, mate: Face, target: Face) {
+  require @has(mate.place), @has(target.place), mate.place != target.place
+
+  to = destination(mate.place, target)
+  @move(mate.place, to)
+  if mate.side == target.side { @flip(to) }
 }
 
 // Confirms that this block fits the next one in its lane, which makes them one block.

@@ -109,3 +109,26 @@ test "a piece is removed only once its fits are released" {
   tray.remove_piece(at(0, 0))
   expect layout(tray) == "2 |" and tray.missing(0) == 300
 }
+
+test "a block is brought whole to either end of another, from any lane, and flipped if need be" {
+  (place, side, target_side, expected): (Place, Side, Side, Text) = each(
+    (at(0, 0), :top, :bottom, "2 1 3 | 4=5"),
+    (at(0, 0), :bottom, :top, "1 2 3 | 4=5"),
+    (at(0, 0), :top, :top, "1' 2 3 | 4=5"),
+    (at(0, 2), :bottom, :top, "1 3 2 | 4=5"),
+    (at(0, 2), :bottom, :bottom, "1 2 3' | 4=5"),
+    (at(1, 0), :top, :bottom, "1 2 4=5 3 |"),
+    (at(1, 0), :top, :top, "1 5'=4' 2 3 |"),
+  )
+  var tray = tray_of([0, 500], [[100, 100, 100], [100, 100]])
+  tray.confirm_fit(at(1, 0))
+  tray.bring(Face { place, side }, Face { place: at(0, 1), side: target_side })
+  expect layout(tray) == expected
+}
+
+test "a block that would overfill the run is neither brought nor flipped" {
+  var tray = tray_of([0, 500], [[300], [201]])
+  (mate, target) = (Face { place: at(1, 0), side: :top }, Face { place: at(0, 0), side: :top })
+  expect tray.bring(mate, target) fails :too_long(1)
+  expect layout(tray) == "1 | 2"
+}
