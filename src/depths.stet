@@ -4,7 +4,7 @@
 // its shallowest, and if it was all above, at its deepest.
 part proofs/depths
 
-import ./piece { Block, Piece }
+import ./piece { Block, Piece, Side }
 import ./tray { Place, Tray, core_in }
 
 // A piece lies somewhere between these depths. They're as far apart as it is long if its position
@@ -189,5 +189,26 @@ fn loose_ranges(tray: Tray, place: Place) -> List<Range?> {
     ranges_between(top, bottom, block.pieces).map(range => some(range))
   } else {
     List.filled(block.pieces.size, none)
+  }
+}
+
+// The length of the core that's above a block in its lane, and of the core that's below it.
+pub data Around { above: Int, below: Int }
+
+// The range that the piece at one side of a block would have, if the block lay in this lane.
+pub fn outer_range(tray: Tray, lane: Size, around: Around, block: Block, side: Side) -> Range? {
+  length = block.length()
+  whole = if lane < tray.loose_lane() {
+    Range { top: tray.markers[lane] + around.above, bottom: tray.markers[lane + 1] - around.below }
+  } else if tray.markers is [top, .., bottom] and length <= bottom - top {
+    Range { top, bottom }
+  } else {
+    return none
+  }
+
+  rest = length - block.pieces[block.outer_index(side)].shape.length
+  match side {
+    :top => Range { ..whole, bottom: whole.bottom - rest }
+    :bottom => Range { ..whole, top: whole.top + rest }
   }
 }

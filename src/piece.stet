@@ -30,11 +30,32 @@ pub fn Piece.bottom(self) -> End {
 
 pub type Side = top | bottom
 
+pub table Letter | text: Str {
+  a              | "A"
+  b              | "B"
+}
+
+// Names one end of one piece, as "3B" does, wherever that lies and whichever way up.
+pub data EndName { number: Number, letter: Letter }
+
+pub fn Piece.end(self, side: Side) -> End {
+  if side is :top { @top() } else { @bottom() }
+}
+
+pub fn Piece.end_name(self, side: Side) -> EndName {
+  EndName { number: @number, letter: if (side is :top) != @is_flipped { :a } else { :b } }
+}
+
 // Pieces that are confirmed as fitting together, from the top down. A piece with no confirmed fit
 // is a block of one. The tray only moves and flips whole blocks.
 pub data Block { pieces: List<Piece> } where pieces.size > 0
 
 pub fn Block.length(self) -> Int { @pieces.sum(piece => piece.shape.length) }
+
+// The position of the piece that's at this side.
+pub fn Block.outer_index(self, side: Side) -> Size {
+  if side is :top { 0 } else { @pieces.size - 1 }
+}
 
 // Turns the block end for end, as one rigid stick of core.
 pub fn Block.flipped(self) -> Block {

@@ -271,7 +271,7 @@ fn Restoration.confirmed_join(self, upper: Slot, lower: Slot, kept: Positions) -
   Join { upper: above, lower: below, log }
 }
 
-fn Restoration.unconfirmed_join(self, upper: Slot, lower: Slot) -> Join {
+pub fn Restoration.unconfirmed_join(self, upper: Slot, lower: Slot) -> Join {
   claim if @has(upper) and @has(lower) and not are_confirmed(upper, lower) {
     @is_judged(result, upper, lower)
   }

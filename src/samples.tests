@@ -1,5 +1,5 @@
 // Trays for the tests of several modules.
-import ./measure { Depth, Length }
+import ./measure { Angle, Depth, Length }
 import ./piece { End, Rock, Shape }
 import ./restoration { Restoration }
 import ./rock_log { Span }
@@ -74,6 +74,38 @@ pub fn coal_seam(coal: Length) -> Restoration {
     [cut(200, "sandstone", "sandstone"), cut(coal, "coal", "coal"), cut(200, "shale", "shale")],
   )
   for _ in 0..2 { work.tray.confirm_fit(Place { lane: 0, block: 0 }) }
+  work
+}
+
+pub fn shape_of(length: Length, a: (Rock, Angle), b: (Rock, Angle)) -> Shape {
+  Shape { length, a: End { rock: a.0, angle: a.1 }, b: End { rock: b.0, angle: b.1 } }
+}
+
+// Like `tray_of`, with whole shapes.
+pub fn tray_with(markers: [Depth], lanes: [List<Shape>]) -> Tray {
+  var tray = tray_of(markers, lanes.map(shapes => shapes.map(shape => shape.length)))
+  for lane, shapes in lanes {
+    for block, shape in shapes { tray.correct(Place { lane, block }, 0, shape) }
+  }
+
+  tray
+}
+
+// Piece 1 is in the first run and piece 2 in the second, and the loose ones are their likely mates.
+pub fn spill() -> Restoration {
+  lanes: List<List<Shape>> = [
+    [shape_of(300, ("shale", 90), ("shale", 40))],
+    [shape_of(200, ("shale", 41), ("shale", 70))],
+    [
+      shape_of(200, ("coal", 60), ("shale", 43)),
+      shape_of(100, ("shale", 50), ("shale", 37)),
+      shape_of(701, ("shale", 40), ("coal", 80)),
+      shape_of(150, ("shale", 56), ("coal", 40)),
+    ],
+  ]
+  var work = Restoration { tray: tray_with([10_000, 11_000, 12_000], lanes) }
+  work.log.record(Span { top: 10_000, bottom: 10_500 }, "shale")
+  work.log.record(Span { top: 10_500, bottom: 11_000 }, "coal")
   work
 }
 

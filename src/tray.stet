@@ -84,6 +84,13 @@ pub fn Tray.block(self, place: Place) -> read Block {
   @lanes[place.lane][place.block]
 }
 
+pub fn Tray.piece_at(self, face: Face) -> read Piece {
+  require @has(face.place)
+
+  block = @block(face.place)
+  block.pieces[block.outer_index(face.side)]
+}
+
 pub fn Tray.pieces(self) -> List<Piece> {
   @lanes.flat_map(blocks => blocks.flat_map(block => block.pieces))
 }
@@ -110,6 +117,11 @@ pub fn Tray.missing(self, run: Size) -> Int {
   claim result + core_in(@lanes[run]) == @markers[run + 1] - @markers[run]
 
   @markers[run + 1] - @markers[run] - total_length(@lanes[run])
+}
+
+// How much more a lane can take. The loose one has no limit.
+pub fn Tray.room(self, lane: Size) -> Int? {
+  if lane < @loose_lane() { @missing(lane) } else { none }
 }
 
 // The length that's missing from all the runs together. It's none until there's a run.
