@@ -1,15 +1,19 @@
 // The state of the interface, and what the curator can do to it. Nothing here knows about keys or
 // the screen.
 import ./form { Form, Mistake }
+import ./mates { Mate }
 import ./measure { length_text, meters_text }
-import ./piece { Number }
+import ./piece { Number, Side }
 import ./restoration { Restoration, Slot }
-import ./tray { Place, Refusal }
+import ./tray { Face, Place, Refusal }
 
 // `slot` counts pieces from the top of the lane. It's 0 in an empty lane.
 pub data Cursor { lane: Size = 0, slot: Size = 0 }
 
 pub data Version { work: Frozen<Restoration>, cursor: Cursor }
+
+// The open list of one end's mates.
+pub data MateList { target: Face, rows: List<Mate>, highlighted: Size = 0 }
 
 pub data App {
   work: Restoration = Restoration {},
@@ -19,6 +23,7 @@ pub data App {
   past: List<Version> = [],
   undone: List<Version> = [],
   form: Form? = none,
+  mate_list: MateList? = none,
   shows_help: Bool = false,
   // What came of the last command.
   notice: Text = "",
@@ -35,6 +40,7 @@ pub type Command =
   | set_loose
   | flip
   | toggle_fit
+  | list_mates(Side)
   | undo
   | redo
   | add_pieces
@@ -51,7 +57,7 @@ pub fn App.selected(self) -> Slot? { @work.slots(@cursor.lane).get(@cursor.slot)
 pub fn App.perform(edit self, command: Command) {
   @notice.clear()
   @dispatch(command) catch refusal { @notice = explain(refusal) }
-  if @form is not none or @selected() is none { @is_holding = false }
+  if @form is not none or @mate_list is not none or @selected() is none { @is_holding = false }
 }
 
 fn App.dispatch(edit self, command: Command) {
@@ -63,6 +69,7 @@ fn App.dispatch(edit self, command: Command) {
     :set_loose => @send(@work.tray.loose_lane())
     :flip => if @selected() is some(slot) { @change((edit work) => work.tray.flip(slot.place)) }
     :toggle_fit => @toggle_fit()
+    :list_mates(side) => @list_mates(side)
     :undo => if @past.pop() is some(version) {
       @undone.push(@go_to(version))
     } else {
@@ -172,6 +179,15 @@ fn App.toggle_fit(edit self) {
     @notice = "Confirmed the fit. These pieces now move and flip as one."
   } else {
     @notice = "No piece follows this one in its lane."
+  }
+}
+
+fn App.list_mates(edit self, side: Side) {
+  if @selected() is some(slot) {
+    target = Face { place: slot.place, side }
+    @mate_list = MateList { target, rows: mates.list(@work, target) }
+  } else {
+    @notice = "No piece is selected."
   }
 }
 

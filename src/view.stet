@@ -5,6 +5,7 @@ import ./app { App, Command }
 import ./details
 import ./form
 import ./lanes
+import ./mate_dialog
 import ./measure { length_text }
 import ./palette { Palette }
 
@@ -18,6 +19,8 @@ const bindings: List<(Key, Command)> = [
   (:char('0'), :set_loose),
   (:char('f'), :flip),
   (:char('c'), :toggle_fit),
+  (:char('t'), :list_mates(:top)),
+  (:char('b'), :list_mates(:bottom)),
   (:char('u'), :undo),
   (:char('r'), :redo),
   (:char('a'), :add_pieces),
@@ -39,7 +42,8 @@ const help = """
   c      confirm its fit with the     E  correct a marker's depth
          next piece, or release it    M  remove a marker
   u, r   undo, redo                   l  enter the original log
-  q      quit; saving is automatic
+  t, b   list mates for its top, or   q  quit; saving is automatic
+         for its bottom
 
   Depth increases to the right. Under each piece are its break
   angles, and its arrow points from end A to end B.
@@ -64,6 +68,7 @@ pub fn show(edit app: App) {
     ("0", "loose"),
     ("f", "flip"),
     ("c", "confirm fit"),
+    ("t b", "mates"),
   ])
   key_line([
     ("a", "add pieces"),
@@ -88,6 +93,7 @@ pub fn show(edit app: App) {
   if ui.is_pressed(:char('?')) { app.shows_help = true }
   if app.shows_help { help_dialog(edit app) }
   form_dialog(edit app)
+  mate_dialog.show(edit app)
 }
 
 fn title_bar(app: App) {

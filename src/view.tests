@@ -300,7 +300,8 @@ test "the rules hold whatever is pressed, and all of it can be undone" (
 test "a screen of any size can be drawn" {
   size = (each(0, 1, 6, 20, 300), each(0, 1, 9, 12))
   var app = App { work: worked_example() }
-  expect press(edit app, each("", "c ", "cf", "a", "E", "m10.3\r", "?"), size).lines().size
+  expect press(edit app, each("", "c ", "cf", "a", "E", "m10.3\r", "?", "b", "t"), size)
+      .lines().size
     <= size.1
 }
 

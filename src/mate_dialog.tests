@@ -1,0 +1,97 @@
+import ./restoration { Restoration }
+import ./samples { shape_of, spill, tray_with }
+import ./screens { down, escape, press, render, up }
+
+// The list's rows, with one space between their columns.
+fn listed(screen: Str) -> List<Text> {
+  cells = screen.lines().filter_map(line => line.split_text("│ ").get(1))
+  cells.map(text => text.cut_text("│").0.words().list().join(" ")).filter(row => is_row(row))
+}
+
+fn is_row(text: Str) -> Bool { text.contains("° ") and text.contains(" mm ") }
+
+// The ends that are listed, as in "2A 3B".
+fn names(screen: Str) -> Text {
+  ends = listed(screen).filter_map(row => row.words().first_where(word => word[0].is_digit()))
+  ends.join(" ")
+}
+
+fn highlighted(edit app: App, keys: Str) -> Text {
+  row = ui.highlighted_text(render(edit app, keys)).lines().first_where(line => is_row(line))
+  (row else "").words().list().join(" ")
+}
+
+test "b lists the mates of a piece's bottom, and the room that's left in its run" {
+  var app = App { work: spill() }
+  screen = press(edit app, "b")
+  expect screen.contains("Mates for piece 1, end B: shale 40°")
+  expect screen.contains("Run 1 has 700 mm of room left.")
+  expect listed(screen) == [
+    "✓ good 2A shale 41° 200 mm run 2",
+    "✓ good 3B shale 43° 200 mm loose",
+    "✓ good 4B shale 37° 100 mm loose",
+    "~ fair 4A shale 50° 100 mm loose",
+    "✓ good ! 6B coal 40° 150 mm loose",
+  ]
+
+  corrected = press(edit app, "{escape}g5\re\x15700\r\r\r\r\rg1\rb")
+  expect listed(corrected)[0] == "✓ good 5A shale 40° 700 mm loose"
+}
+
+test "t lists the mates of its top, or says that there are none" {
+  var app = App { work: spill() }
+  screen = press(edit app, "t")
+  expect screen.contains("piece 1, end A: shale 90°") and screen.contains("no likely mates")
+  expect listed(screen).is_empty() and screen.contains("700 mm of room")
+  expect names(press(edit app, "{escape}{down}t")) == "1B 5A 3B 4B 6B 4A 6A"
+}
+
+test "a confirmed block is listed by its outer ends, with its whole length" {
+  var app = App { work: spill() }
+  screen = press(edit app, "g3\rcg1\rb")
+  expect names(screen) == "2A 4B 6B" and listed(screen)[1] == "✓ good 4B shale 37° 300 mm loose"
+}
+
+test "the list is for the block's own end, whichever of its pieces is selected" {
+  (keys, expected) = each(
+    ("b", "piece 4, end B: shale 37°"),
+    ("t", "piece 3, end A: coal 60°"),
+    ("fb", "piece 3, end A: coal 60°"),
+  )
+  var app = App { work: spill() }
+  screen = press(edit app, "g3\rcg{each(3, 4)}\r{keys}")
+  expect screen.contains(expected) and not screen.contains("room")
+}
+
+test "the list puts down a held piece, takes the keys until it's closed, and changes nothing" {
+  var app = App { work: spill() }
+  expect press(edit app, " b{down}f0ua?").contains("Mates for")
+  expect not press(edit app, escape).contains("Mates for")
+  expect app == App { work: spill() }
+}
+
+test "with no piece selected, there's a notice and no list" {
+  var app = App {}
+  screen = press(edit app, each("b", "t"))
+  expect screen.contains("No piece is selected.") and not screen.contains("Mates for")
+}
+
+test "the highlight starts on the first row, and stops at both ends" {
+  var app = App { work: spill() }
+  expect highlighted(edit app, "b").contains("2A")
+  expect highlighted(edit app, "{up}{down}").contains("3B")
+  expect highlighted(edit app, "{down.repeat(9)}{up}").contains("4A")
+  expect highlighted(edit app, "{escape}b").contains("2A")
+}
+
+test "a long list scrolls, and a long rock name hides no other column" {
+  rock = "very long ".repeat(9) + "shale"
+  shapes = List.filled(60, shape_of(99_999_999, (rock, 40), (rock, 41)))
+  var app = App { work: Restoration { tray: tray_with([], [shapes]) } }
+  screen = press(edit app, "b")
+  expect names(screen).starts_with("2B 3B ") and not names(screen).contains("60A")
+  expect screen.contains("Mates for piece 1, end B: very long") and screen.contains("… 41° ─")
+
+  last = highlighted(edit app, down.repeat(117))
+  expect last.starts_with("~ fair 60A very long") and last.ends_with("… 40° 99,999,999 mm loose")
+}
