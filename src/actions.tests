@@ -1,5 +1,5 @@
 // Generated trays, and generated things for the curator to do to them.
-import ./piece { End, Rock, Shape }
+import ./piece { End, Rock, Shape, Side }
 import ./restoration { Restoration }
 import ./rock_log { Span }
 import ./samples { worked_example }
@@ -34,6 +34,12 @@ fn Sketch.typed(self) -> List<Text> {
   ["{shape.length}", shape.a.rock, "{shape.a.angle}", shape.b.rock, "{shape.b.angle}"]
 }
 
+// What she does with a row in the list of mates.
+pub table Choice | key: Str {
+  bring          | "\r"
+  confirm        | "c"
+}
+
 pub type Action =
   | select(Arrow)
   | carry(Arrow)
@@ -41,6 +47,7 @@ pub type Action =
   | send(Digit)
   | flip
   | toggle_fit
+  | mate(Side, row: Digit, Choice)
   | add_marker(Decimeter)
   | remove_marker(Decimeter)
   | correct_marker(Decimeter?, Decimeter)  // With none, she keeps the marker that's offered.
@@ -54,7 +61,7 @@ pub type Action =
 
 pub type Actions = List<Action> where it.size <= 24
 
-// With no piece selected, `e` opens no form, so she doesn't go on to type in one.
+// With no piece selected, `e` opens no form and `b` no list, so she doesn't go on to type in one.
 pub fn Action.keys(self, has_selection: Bool) -> Text {
   arrows = [up, down, left, right]
   match self {
@@ -64,6 +71,10 @@ pub fn Action.keys(self, has_selection: Bool) -> Text {
     :send(digit) => "{digit}"
     :flip => "f"
     :toggle_fit => "c"
+    :mate(side, row, choice) => {
+      key = if side is :top { "t" } else { "b" }
+      if has_selection { "{key}{down.repeat(row)}{choice.key}{escape}" } else { key }
+    }
     :add_marker(depth) => "m{meters(depth)}\r{escape}"
     :remove_marker(depth) => "M\x15{meters(depth)}\r{escape}"
     :correct_marker(from, to) =>

@@ -5,7 +5,7 @@ import ./mates { Mate }
 import ./measure { length_text, meters_text }
 import ./piece { Number, Side }
 import ./restoration { Restoration, Slot }
-import ./tray { Face, Place, Refusal }
+import ./tray { Face, Place, Refusal, pair_place }
 
 // `slot` counts pieces from the top of the lane. It's 0 in an empty lane.
 pub data Cursor { lane: Size = 0, slot: Size = 0 }
@@ -41,6 +41,8 @@ pub type Command =
   | flip
   | toggle_fit
   | list_mates(Side)
+  | bring_mate
+  | confirm_mate
   | undo
   | redo
   | add_pieces
@@ -70,6 +72,8 @@ fn App.dispatch(edit self, command: Command) {
     :flip => if @selected() is some(slot) { @change((edit work) => work.tray.flip(slot.place)) }
     :toggle_fit => @toggle_fit()
     :list_mates(side) => @list_mates(side)
+    :bring_mate => @bring_mate(confirms: false)
+    :confirm_mate => @bring_mate(confirms: true)
     :undo => if @past.pop() is some(version) {
       @undone.push(@go_to(version))
     } else {
@@ -168,6 +172,8 @@ fn App.send(edit self, lane: Size) {
 
 fn App.move(edit self, from: Place, to: Place) { @change((edit work) => work.tray.move(from, to)) }
 
+const confirmed_notice = "Confirmed the fit. These pieces now move and flip as one."
+
 // Confirms or releases the fit between the selected piece and the next one.
 fn App.toggle_fit(edit self) {
   slot = @selected() else return
@@ -176,7 +182,7 @@ fn App.toggle_fit(edit self) {
     @notice = "Released the fit."
   } else if slot.place.block + 1 < @work.tray.lanes[slot.place.lane].size {
     @change((edit work) => work.tray.confirm_fit(slot.place))
-    @notice = "Confirmed the fit. These pieces now move and flip as one."
+    @notice = confirmed_notice
   } else {
     @notice = "No piece follows this one in its lane."
   }
@@ -189,6 +195,23 @@ fn App.list_mates(edit self, side: Side) {
   } else {
     @notice = "No piece is selected."
   }
+}
+
+// Brings the highlighted mate, and closes the list.
+fn App.bring_mate(edit self, confirms: Bool) {
+  open = @mate_list else return
+  mate = open.rows.get(open.highlighted) else return
+  var tray = copy @work.tray
+  tray.bring(mate.face, open.target)
+  if confirms {
+    tray.confirm_fit(pair_place(mate.face.place, open.target.place))
+    @notice = confirmed_notice
+  }
+
+  // It may have been in place already, and then there's nothing to undo.
+  if tray != @work.tray { @change((edit work) => work.tray = tray) }
+  _ = @select(mate.name.number)
+  @mate_list = none
 }
 
 fn App.remove_piece(edit self) {

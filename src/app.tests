@@ -1,17 +1,25 @@
 import ./actions { Action, Actions, Start }
 import ./model { Desk, Model, Snapshot }
+import ./piece { EndName }
 import ./screens { down, press, up }
+
+// The end that this action would have highlighted in the list of mates.
+fn highlighted(app: App, action: Action) -> EndName? {
+  :mate(side, row, _) = action else return none
+  rows = mates.list(app.work, Face { place: (try app.selected()).place, side })
+  (rows.get(row) else rows.last())?.name
+}
 
 // Takes each action in the program and in the model, and compares them.
 fn check_against_model(start: Start, actions: [Action]) {
   var app = App { work: start.work() }
   var model = Model { now: Snapshot { desk: Desk.of(app.work) } }
   for action in actions {
+    model.apply(action, highlighted(app, action))
     _ = press(edit app, action.keys(app.selected() is not none), size: (20, 6))
-    model.apply(action)
     expect Desk.of(app.work) == model.now.desk
     expect (app.cursor.lane, app.cursor.slot) == (model.now.lane, model.now.slot)
-    expect app.is_holding == model.is_holding and app.form is none
+    expect app.is_holding == model.is_holding and app.form is none and app.mate_list is none
     expect (app.past.size, app.undone.size) == (model.past.size, model.undone.size)
   }
 }

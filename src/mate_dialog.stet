@@ -23,7 +23,9 @@ pub fn show(edit app: App) {
       ui.label("Run {target.place.lane + 1} has {length_text(room)} of room left.")
     }
 
-    ui.label("↑↓ choose  Esc close", style: Style { dim: true })
+    ui.label("↑↓ choose  Enter bring  c bring and confirm  Esc close", style: Style { dim: true })
+    if ui.is_pressed(:enter) { app.perform(:bring_mate) }
+    if ui.is_pressed(:char('c')) { app.perform(:confirm_mate) }
     if ui.is_pressed(:escape) { app.mate_list = none }
   })
 }

@@ -1,5 +1,6 @@
+import ./piece { Shape }
 import ./restoration { Restoration }
-import ./samples { shape_of, spill, tray_with }
+import ./samples { layout, shape_of, spill, tray_with }
 import ./screens { down, escape, press, render, up }
 
 // The list's rows, with one space between their columns.
@@ -94,4 +95,62 @@ test "a long list scrolls, and a long rock name hides no other column" {
 
   last = highlighted(edit app, down.repeat(117))
   expect last.starts_with("~ fair 60A very long") and last.ends_with("… 40° 99,999,999 mm loose")
+}
+
+test "Enter brings the mate and selects it, in one step" {
+  var app = App { work: spill() }
+  screen = press(edit app, "b{down}\r")
+  expect layout(app.work.tray) == "1 3' | 2 | 4 5 6" and not screen.contains("Mates for")
+  expect screen.contains("Piece 3  200 mm, end B up, within 10.300–11.000 m")
+  expect screen.contains("✓ good  shale 43° meets 1's shale 40°")
+  _ = press(edit app, "u")
+  expect app.work == spill() and app.past.is_empty()
+}
+
+test "c confirms the fit in that same step, and the list carries on from the far end" {
+  var app = App { work: spill() }
+  expect press(edit app, "b{down}c").contains("Confirmed the fit.")
+  expect layout(app.work.tray) == "1=3' | 2 | 4 5 6"
+  screen = press(edit app, each("b", "g1\rb"))
+  expect screen.contains("piece 3, end A: coal 60°") and screen.contains("no likely mates")
+  _ = press(edit app, "{escape}u")
+  expect app.work == spill() and app.past.is_empty()
+}
+
+test "a mate for a top goes above it" {
+  var app = App { work: spill() }
+  _ = press(edit app, "{down}t{down.repeat(3)}\r")
+  expect layout(app.work.tray) == "1 | 4 2 | 3 5 6"
+}
+
+test "a block is brought and flipped whole, and its touching piece is selected" {
+  var app = App { work: spill() }
+  _ = press(edit app, "g3\rcg1\rb{down}\r")
+  expect layout(app.work.tray) == "1 4'=3' | 2 | 5 6" and app.selected()?.piece.number == 4
+}
+
+test "a full run's own pieces are listed, and one that's in place already isn't a step to undo" {
+  lanes: List<List<Shape>> = [
+    [
+      shape_of(100, ("shale", 90), ("shale", 40)),
+      shape_of(200, ("shale", 70), ("shale", 10)),
+      shape_of(300, ("shale", 42), ("coal", 38)),
+    ],
+    [shape_of(1, ("shale", 40), ("shale", 40))],
+  ]
+  var app = App { work: Restoration { tray: tray_with([10_000, 10_600], lanes) } }
+  expect listed(press(edit app, "b"))
+    == ["~ fair 3A shale 42° 300 mm run 1", "? weak 3B coal 38° 300 mm run 1"]
+  _ = press(edit app, "\r")
+  expect layout(app.work.tray) == "1 3 2 | 4"
+  _ = press(edit app, "g1\rb\r")
+  expect layout(app.work.tray) == "1 3 2 | 4" and app.selected()?.piece.number == 3
+  _ = press(edit app, "u")
+  expect layout(app.work.tray) == "1 2 3 | 4" and app.past.is_empty()
+}
+
+test "an empty list has nothing to choose" {
+  var app = App { work: spill() }
+  expect press(edit app, "t{down}\rc").contains("no likely mates")
+  expect app.work == spill() and app.past.is_empty()
 }

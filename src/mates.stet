@@ -4,7 +4,7 @@ import ./depths { Around }
 import ./grade { Join }
 import ./piece { Block, End, EndName, Side }
 import ./restoration { Restoration, Slot }
-import ./tray { Face, Place, Tray, destination, total_length }
+import ./tray { Face, Place, Tray, pair_place, total_length }
 
 // `face` is where it lies now, and `length` is that of its whole block. `conflicts` says that the
 // touching piece would itself conflict with the log.
@@ -64,7 +64,7 @@ fn judge(work: Restoration, face: Face, target: Face, around: Around) -> Mate {
 
 // The two pieces that would touch, from the top down.
 fn once_brought(tray: Tray, mate: Face, target: Face, around: Around) -> (Slot, Slot) {
-  (from, to) = (mate.place, destination(mate.place, target))
+  (from, to) = (mate.place, pair_place(mate.place, target.place))
   block = tray.block(from)
   brought = if mate.side == target.side { block.flipped() } else { block }
   others = if from.lane != to.lane {
@@ -78,7 +78,7 @@ fn once_brought(tray: Tray, mate: Face, target: Face, around: Around) -> (Slot, 
   fixed = tray.block(target.place)
   match target.side {
     :top => touching(tray, to, others, brought, fixed)
-    :bottom => touching(tray, Place { ..to, block: to.block - 1 }, others, fixed, brought)
+    :bottom => touching(tray, to, others, fixed, brought)
   }
 }
 

@@ -1,7 +1,7 @@
 // What each key should do, written from README.md and NOTES.md. It's slow and plain, and must share
 // no code with the program's tray, log or commands.
-import ./actions { Action, Arrow, Field }
-import ./piece { Piece, Rock, Shape }
+import ./actions { Action, Arrow, Choice, Field }
+import ./piece { EndName, Piece, Rock, Shape, Side }
 import ./restoration { Restoration }
 
 // A lane is a flat list of these. `is_fitted` says that a piece is confirmed with the one above it.
@@ -79,7 +79,9 @@ fn Model.propose(edit self, desk: Desk) -> Bool {
   true
 }
 
-pub fn Model.apply(edit self, action: Action) {
+// The model has no list of mates, so it's told which end is `highlighted`. mates.tests checks the
+// list.
+pub fn Model.apply(edit self, action: Action, highlighted: EndName? = none) {
   var desk = copy @now.desk
   match action {
     :select(arrow) => @press_arrow(arrow)
@@ -92,6 +94,7 @@ pub fn Model.apply(edit self, action: Action) {
       next.is_fitted = not next.is_fitted
       _ = @propose(desk)
     }
+    :mate(side, _, choice) => if highlighted is some(mate) { @bring(side, mate, choice) }
     :add_marker(depth) => if not desk.markers.has(100 * depth) { @add_marker(100 * depth) }
     :remove_marker(depth) => if desk.markers.find(100 * depth) is some(at) { @remove_marker(at) }
     :correct_marker(from, to) => {
@@ -134,7 +137,7 @@ pub fn Model.apply(edit self, action: Action) {
     | :add(_)
     | :correct(_, _)
     | :find(_)
-  if opens_form or @selected() is none { @is_holding = false }
+  if opens_form or action is :mate(_, _, _) or @selected() is none { @is_holding = false }
 }
 
 fn Model.press_arrow(edit self, arrow: Arrow) {
@@ -183,6 +186,40 @@ fn Model.flip(edit self) {
   }
 
   _ = @propose(desk)
+}
+
+fn Model.bring(edit self, side: Side, mate: EndName, choice: Choice) {
+  var desk = copy @now.desk, block = List<Entry>()
+  for edit entries in desk.lanes {
+    at = entries.find_where(entry => entry.piece.number == mate.number) else continue
+    (first, end) = block_around(entries, at)
+    block = entries[first..end]
+
+    // Below the selected piece, the mate's end has to face up, and above it, down.
+    faces_up = (mate.letter is :b) == entries[at].piece.is_flipped
+    if faces_up != (side is :bottom) {
+      for i, entry in reverse entries[first..end] {
+        block[end - first - 1 - i].piece = Piece {
+          ..entry.piece,
+          is_flipped: not entry.piece.is_flipped,
+        }
+      }
+    }
+
+    entries.remove_range(first, end)
+  }
+
+  rest = desk.lanes[@now.lane]
+  selected = rest.find_where(entry => entry.piece == @selected()) else panic("it isn't the mate")
+  (first, end) = block_around(rest, selected)
+  at = if side is :top { first } else { end }
+  desk.lanes[@now.lane] = rest[..at] + block + rest[at..]
+  if choice is :confirm {
+    desk.lanes[@now.lane][if side is :top { at + block.size } else { at }].is_fitted = true
+  }
+
+  if desk != @now.desk { _ = @propose(desk) }
+  @find(mate.number)
 }
 
 fn Model.add(edit self, shape: Shape) {

@@ -205,18 +205,19 @@ pub fn Tray.flip(edit self, place: Place) {
   @lanes[place.lane][place.block] = @block(place).flipped()
 }
 
-// Where a block ends up if it's taken from `from`, and put directly against another block's end.
-pub fn destination(from: Place, target: Face) -> Place {
-  (lane, at) = (target.place.lane, target.place.block)
-  above = if from.lane == lane and from.block < at { at - 1 } else { at }
-  Place { lane, block: if target.side is :top { above } else { above + 1 } }
+// Where the upper of two blocks ends up, if the one at `from` is brought to either end of the
+// other.
+pub fn pair_place(from: Place, target: Place) -> Place {
+  is_from_above = from.lane == target.lane and from.block < target.block
+  if is_from_above { Place { ..target, block: target.block - 1 } } else { target }
 }
 
 // Moves the mate's block, and flips it if need be, so that the two ends touch.
 pub fn Tray.bring(edit self, mate: Face, target: Face) {
   require @has(mate.place), @has(target.place), mate.place != target.place
 
-  to = destination(mate.place, target)
+  upper = pair_place(mate.place, target.place)
+  to = if target.side is :top { upper } else { Place { ..upper, block: upper.block + 1 } }
   @move(mate.place, to)
   if mate.side == target.side { @flip(to) }
 }

@@ -43,7 +43,8 @@ const help = """
          next piece, or release it    M  remove a marker
   u, r   undo, redo                   l  enter the original log
   t, b   list mates for its top, or   q  quit; saving is automatic
-         for its bottom
+         its bottom. In that list,
+         Enter brings one, and c confirms the fit too
 
   Depth increases to the right. Under each piece are its break
   angles, and its arrow points from end A to end B.

@@ -280,7 +280,12 @@ test "the rules hold whatever is pressed, and all of it can be undone" (
     }
 
     if action is :correct_marker(_, _) { expect tray.lanes == lanes_before }
-    if action is not :toggle_fit | :undo | :redo { expect fits(app.work) == fits_before }
+    match action {
+      :toggle_fit | :undo | :redo => {}
+      :mate(_, _, :confirm) => expect fits(app.work).has_all(fits_before)
+      else => expect fits(app.work) == fits_before
+    }
+
     expect tray_file.decode(tray_file.encode(app.work)) == app.work
     for run in 0..tray.markers.size - 1 {
       core = tray.lanes[run].sum(block => block.pieces.sum(piece => piece.shape.length))
