@@ -172,7 +172,13 @@ fn App.send(edit self, lane: Size) {
 
 fn App.move(edit self, from: Place, to: Place) { @change((edit work) => work.tray.move(from, to)) }
 
-const confirmed_notice = "Confirmed the fit. These pieces now move and flip as one."
+fn confirmed_notice(takes_back: Bool) -> Text {
+  if takes_back {
+    "Confirmed the fit, and took back your ruling. These pieces now move as one."
+  } else {
+    "Confirmed the fit. These pieces now move and flip as one."
+  }
+}
 
 // Confirms or releases the fit between the selected piece and the next one.
 fn App.toggle_fit(edit self) {
@@ -181,8 +187,9 @@ fn App.toggle_fit(edit self) {
     @change((edit work) => work.tray.release_fit(slot.place, slot.index + 1))
     @notice = "Released the fit."
   } else if slot.place.block + 1 < @work.tray.lanes[slot.place.lane].size {
+    rulings = @work.tray.rulings.size
     @change((edit work) => work.tray.confirm_fit(slot.place))
-    @notice = confirmed_notice
+    @notice = confirmed_notice(takes_back: @work.tray.rulings.size < rulings)
   } else {
     @notice = "No piece follows this one in its lane."
   }
@@ -205,7 +212,7 @@ fn App.bring_mate(edit self, confirms: Bool) {
   tray.bring(mate.face, open.target)
   if confirms {
     tray.confirm_fit(pair_place(mate.face.place, open.target.place))
-    @notice = confirmed_notice
+    @notice = confirmed_notice(takes_back: mate.join.is_ruled_out)
   }
 
   // It may have been in place already, and then there's nothing to undo.

@@ -33,14 +33,14 @@ fn show_piece(app: App, slot: Slot) {
   (top, bottom) = (joins[0], joins.get(1) else none)
 
   // A confirmed join conflicts only if the log leaves no position for its block.
-  is_ruled_out =
+  is_block_in_conflict =
     (slot.index > 0 and top?.log == :conflicts) or (slot.fits_next and bottom?.log == :conflicts)
-  ui.column(height: :fixed(if is_ruled_out { rows + 1 } else { rows }), () => {
+  ui.column(height: :fixed(if is_block_in_conflict { rows + 1 } else { rows }), () => {
     line("Piece {slot.piece.number}", [Run { text: summary(slot) }])
     line("Top", end_runs(slot, above, top, is_top: true))
     line("Bottom", end_runs(slot, below, bottom, is_top: false))
     line("Log", [verdict_run(app.work.verdict(slot)), logged(app.work, slot.range)])
-    if is_ruled_out {
+    if is_block_in_conflict {
       text = "the confirmed pieces conflict with the log together"
       line("Fits", [Run { text, style: palette.conflict_style }])
     }
@@ -73,8 +73,9 @@ fn end_runs(slot: Slot, neighbor: Slot?, judged: Join?, is_top: Bool) -> List<Ru
   (grade, facing) = (join.grade(), if is_top { join.upper } else { join.lower })
   mark = palette.grade_mark(grade)
   verb = if other.place == slot.place { "fits" } else { "meets" }
+  ruling = if join.is_ruled_out { "ruled out by you: " } else { "" }
   [
-    Run { ..mark, text: "{mark.text} {grade.name}  " },
+    Run { ..mark, text: "{mark.text} {grade.name}  {ruling}" },
     Run { text: "{end_text(end)} {verb} {other.piece.number}'s {end_text(facing)}, log " },
     verdict_run(join.log),
   ]

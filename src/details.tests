@@ -1,7 +1,7 @@
 import ./measure { Depth, Length }
 import ./rock_log { Span }
-import ./samples { coal_seam, cut, tray_of, worked_example }
-import ./screens { down, press }
+import ./samples { coal_seam, cut, spill_with_ruling, tray_of, worked_example }
+import ./screens { down, left, press }
 import ./tray { Place }
 
 // The lines about the selected piece, from the one that begins with `title`.
@@ -82,4 +82,20 @@ test "each of a block's pieces says so if they conflict with the log together" {
   if conflicts {
     expect screen.count("40✗40") == 2 and screen.contains(" Log      agrees  10.")
   }
+}
+
+test "a ruled-out join is poor and says why, across a marker or with either end above" {
+  (keys, title, ends) = each(
+    ("", "Bottom", "shale 40° meets 2's shale 41°"),
+    ("g2\r", "Top", "shale 41° meets 1's shale 40°"),
+    ("g2\r1", "Top", "shale 41° meets 1's shale 40°"),
+    ("fg2\r1f {left} ", "Bottom", "shale 41° meets 1's shale 40°"),
+  )
+  line = details(spill_with_ruling(), keys, title, 1)
+  expect line.contains("✗ poor  ruled out by you: {ends}")
+}
+
+test "a ruling doesn't affect the pieces' other ends" {
+  line = details(spill_with_ruling(), "fg2\r1", "Top", 1)
+  expect line.contains("shale 41° meets 1's shale 90°") and not line.contains("ruled out")
 }

@@ -7,8 +7,9 @@ import ./rock_log { Verdict }
 const snug_degrees = 5
 const near_degrees = 15
 
-// The bottom of one piece, the top of the next, and what the log says about them meeting there.
-pub data Join { upper: End, lower: End, log: Verdict }
+// The bottom of one piece, the top of the next, what the log says about them meeting there, and
+// whether the curator has found that they don't fit.
+pub data Join { upper: End, lower: End, log: Verdict, is_ruled_out: Bool }
 
 pub type Grade = good | fair | weak | poor
 
@@ -30,6 +31,13 @@ table grade_of(angles: AngleFit, is_same_rock: Bool, log: Verdict) -> Grade {
 pub fn Join.degrees_apart(self) -> Int { (@upper.angle - @lower.angle).abs() }
 
 pub fn Join.grade(self) -> Grade {
+  claim result == if @is_ruled_out { Grade.poor } else { @measured_grade() }
+
+  if @is_ruled_out { :poor } else { @measured_grade() }
+}
+
+// The grade that the ends and the log give it, whatever she has ruled.
+pub fn Join.measured_grade(self) -> Grade {
   claim (result is :good) == (-5 <= @upper.angle - @lower.angle <= 5 and @log is :agrees)
   claim if @log is :conflicts or not -15 <= @upper.angle - @lower.angle <= 15 { result is :poor }
 
@@ -61,6 +69,7 @@ test "a join is graded by its angles, its rocks and the log" {
     (56, "shale", Verdict.agrees, Grade.poor),
     (40, "shale", Verdict.conflicts, Grade.poor),
   )
-  join = Join { upper: End { rock: "shale", angle: 40 }, lower: End { rock, angle }, log }
-  expect join.grade() == expected
+  (upper, lower) = (End { rock: "shale", angle: 40 }, End { rock, angle })
+  expect Join { upper, lower, log, is_ruled_out: false }.grade() == expected
+  expect Join { upper, lower, log, is_ruled_out: true }.grade() == :poor
 }

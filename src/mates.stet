@@ -10,7 +10,7 @@ import ./tray { Face, Place, Tray, pair_place, total_length }
 // touching piece would itself conflict with the log.
 pub data Mate { face: Face, name: EndName, end: End, length: Int, join: Join, conflicts: Bool }
 
-// The likeliest comes first.
+// The likeliest comes first, and those that she has ruled out come last.
 pub fn list(work: Restoration, target: Face) -> List<Mate> {
   require work.tray.has(target.place)
 
@@ -22,12 +22,13 @@ pub fn list(work: Restoration, target: Face) -> List<Mate> {
 
   candidates(work.tray, target.place)
     .map(face => judge(work, face, target, around))
-    .filter(mate => mate.join.grade() is not :poor)
+    .filter(mate => mate.join.measured_grade() is not :poor)
     .sorted_by(mate => mate.rank())
 }
 
-fn Mate.rank(self) -> (Bool, Int, Int, Int, Int) {
-  (@conflicts, Int(@join.grade()), @join.degrees_apart(), @name.number, Int(@name.letter))
+fn Mate.rank(self) -> (Bool, Bool, Int, Int, Int, Int) {
+  (grade, degrees) = (Int(@join.measured_grade()), @join.degrees_apart())
+  (@join.is_ruled_out, @conflicts, grade, degrees, @name.number, Int(@name.letter))
 }
 
 // Both ends of every other block that there's room for in the target's lane.

@@ -2,9 +2,7 @@ import ./actions { Kind, Start }
 import ./grade { Grade }
 import ./piece { Letter }
 import ./rock_log { Span }
-import ./samples { shape_of, spill }
-
-fn face(lane: Size, block: Size, side: Side) -> Face { Face { place: Place { lane, block }, side } }
+import ./samples { face, shape_of, spill }
 
 fn summary(work: Restoration, target: Face) -> Text {
   rows = list(work, target).map(mate => {
@@ -66,12 +64,15 @@ fn brought(before: Restoration, mate: Face, target: Face) -> Mate? {
   }
 }
 
+fn untried(mate: Mate) -> Grade { Join { ..mate.join, is_ruled_out: false }.grade() }
+
 // Thin beds, so that a join's depth decides its grade. One with no kind is a gap in the log.
 data Bed { length: u8, kind: Kind? }
 
 test "every end's list is what she'd find by bringing each other end to it" (
   start: Start,
   beds: [Bed; 24],
+  tried: [(u8, u8); 12],
 ) {
   set_time_limit(120s)
   var work = start.work(), top = 9500
@@ -80,8 +81,14 @@ test "every end's list is what she'd find by bringing each other end to it" (
     top += bed.length + 1
   }
 
-  for target in faces(work.tray) {
-    found = faces(work.tray)
+  ends = faces(work.tray)
+  for (i, j) in tried {
+    (some(one), some(other)) = (ends.get(i % 12), ends.get(j % 12)) else continue
+    if one.place != other.place { work.tray.toggle_ruling(one, other) }
+  }
+
+  for target in ends {
+    found = ends
       .filter(mate => mate.place != target.place)
       .filter_map(mate => brought(work, mate, target))
       .sorted_by(mate => (mate.name.number, mate.name.letter.text))
@@ -90,12 +97,11 @@ test "every end's list is what she'd find by bringing each other end to it" (
     var expected = List<Mate>()
     for conflicts in [false, true] {
       for wanted in [Grade.good, :fair, :weak] {
-        expected += found.filter(
-          mate => mate.conflicts == conflicts and mate.join.grade() == wanted
-        )
+        expected += found.filter(mate => mate.conflicts == conflicts and untried(mate) == wanted)
       }
     }
 
-    expect list(work, target) == expected
+    ruled_out = expected.filter(mate => mate.join.is_ruled_out)
+    expect list(work, target) == expected.filter(mate => not mate.join.is_ruled_out) + ruled_out
   }
 }

@@ -46,6 +46,26 @@ pub fn Piece.end_name(self, side: Side) -> EndName {
   EndName { number: @number, letter: if (side is :top) != @is_flipped { :a } else { :b } }
 }
 
+// Two ends, with the lower number first, so that it's the same pair whichever of them is above.
+pub data Pair { first: EndName, second: EndName }
+
+pub fn Pair.of(one: EndName, other: EndName) -> Pair {
+  if one.number <= other.number {
+    Pair { first: one, second: other }
+  } else {
+    Pair { first: other, second: one }
+  }
+}
+
+// The two ends that touch when one piece is directly above another.
+pub fn Pair.between(upper: Piece, lower: Piece) -> Pair {
+  Pair.of(upper.end_name(:bottom), lower.end_name(:top))
+}
+
+pub fn Pair.names(self, number: Number) -> Bool {
+  @first.number == number or @second.number == number
+}
+
 // Pieces that are confirmed as fitting together, from the top down. A piece with no confirmed fit
 // is a block of one. The tray only moves and flips whole blocks.
 pub data Block { pieces: List<Piece> } where pieces.size > 0

@@ -1,6 +1,6 @@
 import ./piece { End, Shape }
 import ./rock_log { Span }
-import ./samples { coal_seam, tray_of, worked_example }
+import ./samples { coal_seam, face, spill_with_ruling, tray_of, worked_example }
 import ./tray { Place }
 
 test "the report has the order, each piece's range, and what's missing" {
@@ -46,4 +46,12 @@ test "confirmed joins are poor if their pieces only agree with the log one at a 
     1,2,100,10.200,11.300,A,coal,40,coal,40,agrees,poor,yes
     1,3,200,10.300,11.500,A,shale,40,shale,40,agrees,poor,yes
     """
+}
+
+test "a join that's ruled out is poor, until that's taken back" {
+  var work = spill_with_ruling()
+  work.tray.bring(face(1, 0, :top), face(0, 0, :bottom))
+  expect to_csv(work).contains("\n1,2,200,10.300,11.000,A,shale,41,shale,70,agrees,poor,no\n")
+  work.tray.toggle_ruling(face(0, 1, :top), face(0, 0, :bottom))
+  expect to_csv(work).contains("\n1,2,200,10.300,11.000,A,shale,41,shale,70,agrees,good,no\n")
 }

@@ -2,7 +2,7 @@
 import ./depths { Range, length_of, piece_count }
 import ./grade { Join }
 import ./measure { Depth }
-import ./piece { Block, Piece }
+import ./piece { Block, Pair, Piece }
 import ./positions { Positions }
 import ./rock_log { Feature, RockLog, Sample, Verdict }
 import ./tray { Place, Tray }
@@ -196,6 +196,10 @@ spec fn Restoration.is_join_above(self, join: Join?, slots: [Slot], above: Slot?
     and (not @has(upper) or not @has(slots[at]) or @is_judged(known, upper, slots[at]))
 }
 
+fn Restoration.is_ruled_out(self, upper: Slot, lower: Slot) -> Bool {
+  @tray.rulings.has(Pair.between(upper.piece, lower.piece))
+}
+
 fn is_fit(upper: Slot, lower: Slot) -> Bool {
   upper.place == lower.place and upper.index + 1 == lower.index
 }
@@ -268,7 +272,7 @@ fn Restoration.confirmed_join(self, upper: Slot, lower: Slot, kept: Positions) -
 
   // No join conflicts at a kept position, so this gives a conflict only if none is kept.
   log: Verdict = if lower.range is none { :unlogged } else { @log.verdict([sample], kept) }
-  Join { upper: above, lower: below, log }
+  Join { upper: above, lower: below, log, is_ruled_out: @is_ruled_out(upper, lower) }
 }
 
 pub fn Restoration.unconfirmed_join(self, upper: Slot, lower: Slot) -> Join {
@@ -285,7 +289,7 @@ pub fn Restoration.unconfirmed_join(self, upper: Slot, lower: Slot) -> Join {
     :unlogged
   }
 
-  Join { upper: above, lower: below, log }
+  Join { upper: above, lower: below, log, is_ruled_out: @is_ruled_out(upper, lower) }
 }
 
 // The depths at which two neighbors could touch. If a marker is between them, it's only there.

@@ -1,9 +1,9 @@
 // Trays for the tests of several modules.
 import ./measure { Angle, Depth, Length }
-import ./piece { End, Rock, Shape }
+import ./piece { End, Rock, Shape, Side }
 import ./restoration { Restoration }
 import ./rock_log { Span }
-import ./tray { Place, Tray }
+import ./tray { Face, Place, Tray }
 
 pub fn shale(length: Length) -> Shape {
   Shape { length, a: End { rock: "shale", angle: 30 }, b: End { rock: "shale", angle: 60 } }
@@ -106,6 +106,17 @@ pub fn spill() -> Restoration {
   var work = Restoration { tray: tray_with([10_000, 11_000, 12_000], lanes) }
   work.log.record(Span { top: 10_000, bottom: 10_500 }, "shale")
   work.log.record(Span { top: 10_500, bottom: 11_000 }, "coal")
+  work
+}
+
+pub fn face(lane: Size, block: Size, side: Side) -> Face {
+  Face { place: Place { lane, block }, side }
+}
+
+// The spill, with ends 1B and 2A ruled out. They meet across a marker.
+pub fn spill_with_ruling() -> Restoration {
+  var work = spill()
+  work.tray.toggle_ruling(face(0, 0, :bottom), face(1, 0, :top))
   work
 }
 

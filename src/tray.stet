@@ -1,12 +1,14 @@
 // The tray, and every change that can be made to it.
 import ./measure { Depth }
-import ./piece { Block, Number, Piece, Shape, Side }
+import ./piece { Block, Number, Pair, Piece, Shape, Side }
 
 // A lane is a row of blocks, from the top down. Lane i is the run of core between markers i and
 // i + 1. One more lane comes last, for the loose pieces that haven't been placed.
 pub type Tray {
   pub readonly markers: List<Depth> = [],
   pub readonly lanes: List<List<Block>> = [[]],
+  // The ends that she has tried together, and ruled out.
+  pub readonly rulings: Set<Pair> = Set(),
 }
   claim @lanes.size == max(@markers.size, 1)
   claim every i in 1..@markers.size { @markers[i - 1] < @markers[i] }
@@ -222,13 +224,24 @@ pub fn Tray.bring(edit self, mate: Face, target: Face) {
   if mate.side == target.side { @flip(to) }
 }
 
-// Confirms that this block fits the next one in its lane, which makes them one block.
+// Rules out the join of two blocks' ends, or takes that back.
+pub fn Tray.toggle_ruling(edit self, one: Face, other: Face) {
+  require @has(one.place), @has(other.place), one.place != other.place
+
+  pair = Pair.of(@piece_at(one).end_name(one.side), @piece_at(other).end_name(other.side))
+  if @rulings.has(pair) { @rulings.swap_remove(pair) } else { @rulings.add(pair) }
+}
+
+// Confirms that this block fits the next one in its lane, which makes them one block. That takes
+// back any ruling against their join.
 pub fn Tray.confirm_fit(edit self, place: Place) {
   require @has(place), place.block + 1 < @lanes[place.lane].size
 
   claim is_fused(old @lanes, @lanes, place) and @markers == old @markers
 
   lower = @lanes[place.lane].remove(place.block + 1)
+  pair = Pair.between(@piece_at(Face { place, side: :bottom }), lower.pieces[0])
+  @rulings.swap_remove(pair)
   @lanes[place.lane][place.block].pieces.append(lower.pieces)
 }
 
@@ -275,7 +288,8 @@ pub fn Tray.correct(edit self, place: Place, index: Size, take shape: Shape) {
   @lanes[place.lane][place.block].pieces[index].shape = shape
 }
 
-// Removes a piece that was entered by mistake. Its fits have to be released first.
+// Removes a piece that was entered by mistake. Its fits have to be released first. Its rulings go
+// with it, since a new piece may get its number.
 pub fn Tray.remove_piece(edit self, place: Place) {
   require @has(place)
 
@@ -284,7 +298,8 @@ pub fn Tray.remove_piece(edit self, place: Place) {
   claim @markers == old @markers
 
   if @block(place).pieces.size > 1 { fail Refusal.is_fitted }
-  _ = @lanes[place.lane].remove(place.block)
+  number = @lanes[place.lane].remove(place.block).pieces[0].number
+  @rulings.retain(pair => not pair.names(number))
 }
 
 // How many times the lanes hold this very block, with the same pieces facing the same way.

@@ -1,5 +1,5 @@
 import ./actions { Actions, Start }
-import ./samples { layout, tray_of, worked_example }
+import ./samples { layout, spill_with_ruling, tray_of, worked_example }
 import ./measure { Depth, Length }
 import ./piece { End, Number, Piece }
 import ./restoration { Restoration }
@@ -391,4 +391,14 @@ test "every split of a run's pieces, and nothing else, is called a guess" (start
       if piece is some(named) { expect screen.contains("Piece {named.number} {words}") }
     }
   }
+}
+
+test "confirming a ruled-out join takes the ruling back, and releasing the fit doesn't restore it" {
+  var app = App { work: spill_with_ruling() }
+  expect press(edit app, "g2\r1").contains("40✗41")
+  screen = press(edit app, "{left}c")
+  expect screen.contains("took back your ruling") and screen.contains("40✓41")
+  expect press(edit app, "c").contains("40✓41")
+  expect not press(edit app, "c").contains("ruling")
+  expect press(edit app, "uuu").contains("40✗41")
 }
