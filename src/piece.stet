@@ -72,6 +72,11 @@ pub data Block { pieces: List<Piece> } where pieces.size > 0
 
 pub fn Block.length(self) -> Int { @pieces.sum(piece => piece.shape.length) }
 
+// The ends that are confirmed as fitting.
+pub fn Block.fits(self) -> List<Pair> {
+  List.filled_by(@pieces.size - 1, i => Pair.between(@pieces[i], @pieces[i + 1]))
+}
+
 // The position of the piece that's at this side.
 pub fn Block.outer_index(self, side: Side) -> Size {
   if side is :top { 0 } else { @pieces.size - 1 }

@@ -66,6 +66,25 @@ pub fn Tray.restore(take markers: List<Depth>, take lanes: List<List<Block>>) ->
   if Set.of(numbers).size == numbers.size { Tray { markers, lanes } } else { none }
 }
 
+// Gives a tray its saved rulings. It's none if one of them names a piece that isn't there, one
+// piece twice, or a confirmed fit.
+pub fn Tray.with_rulings(take self, take rulings: Set<Pair>) -> Tray? {
+  numbers = Set.of(numbers_in(@lanes))
+  fits = Set.of(fits_in(@lanes))
+  for pair in rulings {
+    (first, second) = (pair.first.number, pair.second.number)
+    if first >= second or not numbers.has(first) or not numbers.has(second) or fits.has(pair) {
+      return none
+    }
+  }
+
+  Tray { ..self, rulings }
+}
+
+fn fits_in(lanes: [List<Block>]) -> List<Pair> {
+  lanes.flat_map(blocks => blocks.flat_map(block => block.fits()))
+}
+
 fn numbers_in(lanes: [List<Block>]) -> List<Number> {
   claim every number: Number {
     result.count(each => each == number) == number_count(lanes, number)

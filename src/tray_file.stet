@@ -2,14 +2,22 @@
 // are worked out afresh when it's opened.
 import json { Json }
 import ./measure { Depth, Length }
-import ./piece { Block, End, Number, Piece, Rock, Shape, parse_rock }
+import ./piece { Block, End, EndName, Letter, Number, Pair, Piece, Rock, Shape, parse_rock }
 import ./restoration { Restoration, Slot }
 import ./rock_log { Interval, RockLog, Span }
 import ./tray { Tray }
 
-data SavedTray { markers_mm: List<Depth>, lanes: List<SavedLane>, log: List<SavedInterval> }
+data SavedTray {
+  markers_mm: List<Depth>,
+  lanes: List<SavedLane>,
+  log: List<SavedInterval>,
+  ruled_out: List<SavedRuling> = [],
+}
 
-SavedTray is Json { is_saved = true }
+SavedTray is Json {
+  is_saved = true
+  omits_defaults = true
+}
 
 // The last lane is the loose one, which has no missing length.
 data SavedLane { missing_mm: Int?, blocks: List<SavedBlock> }
@@ -28,6 +36,9 @@ data SavedPiece {
 data SavedInterval { top_mm: Depth, bottom_mm: Depth, rock: Rock }
   where top_mm < bottom_mm, "an interval's top isn't above its bottom"
 
+data SavedRuling { first: SavedEnd, second: SavedEnd }
+data SavedEnd { piece: Number, end: Letter }
+
 pub data Damaged { reason: LogLine }
 
 Damaged is Shown {
@@ -42,8 +53,16 @@ pub fn encode(work: Restoration) -> Text {
     rock: each.rock,
   })
 
-  json.pretty(json.encode(SavedTray { markers_mm: work.tray.markers, lanes, log })) + "\n"
+  ruled_out = work.tray.rulings.map(pair => SavedRuling {
+    first: saved_end(pair.first),
+    second: saved_end(pair.second),
+  })
+
+  saved = SavedTray { markers_mm: work.tray.markers, lanes, log, ruled_out }
+  json.pretty(json.encode(saved)) + "\n"
 }
+
+fn saved_end(name: EndName) -> SavedEnd { SavedEnd { piece: name.number, end: name.letter } }
 
 fn saved_lane(work: Restoration, lane: Size) -> SavedLane {
   slots = work.slots(lane)
@@ -72,8 +91,13 @@ pub fn decode(contents: [u8]) -> Restoration {
     pieces: block.pieces.map(restored_piece),
   }))
 
-  tray = Tray.restore(saved.markers_mm, lanes) else fail Damaged {
+  unruled = Tray.restore(saved.markers_mm, lanes) else fail Damaged {
     reason: "its markers don't match its lanes, a run is overfull, or a piece's number is repeated",
+  }
+
+  rulings = saved.ruled_out.map(each => Pair.of(each.first.name(), each.second.name()))
+  tray = unruled.with_rulings(Set.of(rulings)) else fail Damaged {
+    reason: "a ruling names a piece that isn't there, one piece twice, or a confirmed fit",
   }
 
   intervals = saved.log.map(each => Interval {
@@ -85,6 +109,8 @@ pub fn decode(contents: [u8]) -> Restoration {
     else fail Damaged { reason: "its log overlaps or is out of order" }
   Restoration { tray, log }
 }
+
+fn SavedEnd.name(self) -> EndName { EndName { number: @piece, letter: @end } }
 
 fn restored_piece(saved: SavedPiece) -> Piece {
   shape = Shape { length: saved.length_mm, a: restored_end(saved.a), b: restored_end(saved.b) }

@@ -1,4 +1,4 @@
-import ./samples { layout, tray_of, worked_example }
+import ./samples { face, layout, spill, spill_with_ruling, tray_of, worked_example }
 import ./tray { Place }
 
 test "order, direction, fits, markers and the log all come back" {
@@ -71,4 +71,45 @@ test "any rock that can be typed comes back" (name: Text) {
   work.tray.correct(Place { lane: 0, block: 0 }, 0, Shape { length: 100, a: end, b: end })
   work.log.record(Span { top: 0, bottom: 500 }, rock)
   expect decode(encode(work)) == work
+}
+
+test "rulings come back" {
+  var work = spill_with_ruling()
+  work.tray.toggle_ruling(face(2, 3, :bottom), face(0, 0, :bottom))
+  expect decode(encode(work)) == work
+}
+
+fn ruling(first: (Int, Str), second: (Int, Str)) -> Text {
+  ends = [first, second].map(((piece, end)) => "\{\"piece\":{piece},\"end\":\"{end}\"}")
+  "\{\"first\":{ends[0]},\"second\":{ends[1]}}"
+}
+
+// The spill's file, with these rulings written in by hand. Ends 3B and 4B are confirmed as fitting.
+fn with_rulings(rulings: [Text]) -> Text {
+  var work = spill()
+  work.tray.flip(Place { lane: 2, block: 1 })
+  work.tray.confirm_fit(Place { lane: 2, block: 0 })
+  encode(work).replace(`"log"`, "\"ruled_out\": [{rulings.join(",")}], \"log\"")
+}
+
+test "a ruling is refused if it names a missing piece, one piece twice or a confirmed fit" {
+  (one, other) = each(
+    ((1, "b"), (7, "a")),
+    ((1, "a"), (1, "b")),
+    ((1, "a"), (1, "a")),
+    ((3, "b"), (4, "b")),
+    ((1, "b"), (2, "c")),
+  )
+  bad = each(ruling(one, other), ruling(other, one))
+  expect decode(with_rulings([ruling((1, "b"), (2, "a")), bad])) fails Damaged { .. }
+}
+
+test "any other ends of two confirmed pieces can be ruled out" {
+  (upper, lower) = each(("a", "a"), ("a", "b"), ("b", "a"))
+  expect decode(with_rulings([ruling((3, upper), (4, lower))])).tray.rulings.size == 1
+}
+
+test "a ruling that's written twice, or the other way round, is the same ruling" {
+  (forward, backward) = (ruling((1, "b"), (2, "a")), ruling((2, "a"), (1, "b")))
+  expect decode(with_rulings([backward, forward, backward])) == decode(with_rulings([forward]))
 }
