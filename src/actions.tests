@@ -38,6 +38,7 @@ fn Sketch.typed(self) -> List<Text> {
 pub table Choice | key: Str {
   bring          | "\r"
   confirm        | "c"
+  rule_out       | "x"
 }
 
 pub type Action =

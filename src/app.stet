@@ -43,6 +43,7 @@ pub type Command =
   | list_mates(Side)
   | bring_mate
   | confirm_mate
+  | toggle_ruling
   | undo
   | redo
   | add_pieces
@@ -74,6 +75,7 @@ fn App.dispatch(edit self, command: Command) {
     :list_mates(side) => @list_mates(side)
     :bring_mate => @bring_mate(confirms: false)
     :confirm_mate => @bring_mate(confirms: true)
+    :toggle_ruling => @toggle_ruling()
     :undo => if @past.pop() is some(version) {
       @undone.push(@go_to(version))
     } else {
@@ -219,6 +221,21 @@ fn App.bring_mate(edit self, confirms: Bool) {
   if tray != @work.tray { @change((edit work) => work.tray = tray) }
   _ = @select(mate.name.number)
   @mate_list = none
+}
+
+// Rules out the highlighted mate, or takes that back. Its row moves, and the highlight doesn't.
+fn App.toggle_ruling(edit self) {
+  open = @mate_list else return
+  mate = open.rows.get(open.highlighted) else return
+  @change((edit work) => work.tray.toggle_ruling(mate.face, open.target))
+  name = mate.name.text()
+  @notice = if mate.join.is_ruled_out {
+    "Took back the ruling on {name}."
+  } else {
+    "Ruled out {name}."
+  }
+
+  @mate_list = MateList { ..open, rows: mates.list(@work, open.target) }
 }
 
 fn App.remove_piece(edit self) {

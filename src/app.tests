@@ -35,6 +35,20 @@ test "a long session agrees with the model too" (start: Start, actions: [Action;
   check_against_model(start, actions)
 }
 
+// A ruling seldom meets a later confirmation or removal by chance, so this begins with many.
+test "a session that begins with rulings agrees with the model" (
+  start: Start,
+  actions: [Action; 40],
+) {
+  set_time_limit(120s)
+  var ruling = List<Action>()
+  for number in 1..=5 {
+    ruling.extend([:find(number), :mate(:top, 0, :rule_out), :mate(:bottom, 0, :rule_out)])
+  }
+
+  check_against_model(start, ruling + actions)
+}
+
 test "a carry reads as a refusal only if nothing moved, and a jump says where it went" (
   start: Start,
 ) {

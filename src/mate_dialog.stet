@@ -7,7 +7,8 @@ import ./measure { length_text }
 import ./palette
 import ./tray { Face, Tray }
 
-const width = 76
+const key_help = "↑↓ choose  Enter bring  c bring+confirm  x rule out/take back  Esc close"
+const width = 78
 
 // It leaves the status line in view, even on 24 rows.
 const height: ui.Length = :percent(70)
@@ -23,9 +24,10 @@ pub fn show(edit app: App) {
       ui.label("Run {target.place.lane + 1} has {length_text(room)} of room left.")
     }
 
-    ui.label("↑↓ choose  Enter bring  c bring and confirm  Esc close", style: Style { dim: true })
+    ui.label(key_help, style: Style { dim: true })
     if ui.is_pressed(:enter) { app.perform(:bring_mate) }
     if ui.is_pressed(:char('c')) { app.perform(:confirm_mate) }
+    if ui.is_pressed(:char('x')) { app.perform(:toggle_ruling) }
     if ui.is_pressed(:escape) { app.mate_list = none }
   })
 }
@@ -71,13 +73,14 @@ fn rows(tray: Tray, mates: [Mate], highlighted: Size) -> Size {
 fn cell(tray: Tray, mate: Mate, column: Column) -> Run {
   lane = mate.face.place.lane
   match column {
+    :grade if mate.join.is_ruled_out => Run { text: "ruled out", style: Style { dim: true } }
     :grade => {
       grade = mate.join.grade()
       mark = palette.grade_mark(grade)
       Run { ..mark, text: "{mark.text} {grade.name}" }
     }
     :conflicts => Run { text: if mate.conflicts { "!" } else { "" }, style: palette.conflict_style }
-    :name => Run { text: "{mate.name.number}{mate.name.letter.text}" }
+    :name => Run { text: mate.name.text() }
     :rock => Run { text: mate.end.rock }
     :angle => Run { text: "{mate.end.angle}°" }
     :length => Run { text: length_text(mate.length) }

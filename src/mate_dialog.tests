@@ -1,7 +1,8 @@
 import ./piece { Shape }
 import ./restoration { Restoration }
-import ./samples { layout, shape_of, spill, tray_with }
-import ./screens { down, escape, press, render, up }
+import ./samples { layout, shape_of, spill, spill_with_ruling, tray_with }
+import ./screens { down, escape, left, press, render, up }
+import ./tray_file
 
 // The list's rows, with one space between their columns.
 fn listed(screen: Str) -> List<Text> {
@@ -151,6 +152,57 @@ test "a full run's own pieces are listed, and one that's in place already isn't 
 
 test "an empty list has nothing to choose" {
   var app = App { work: spill() }
-  expect press(edit app, "t{down}\rc").contains("no likely mates")
+  expect press(edit app, "t{down}\rcx").contains("no likely mates")
   expect app.work == spill() and app.past.is_empty()
+}
+
+test "x rules a mate out, and its row goes last while the highlight stays" {
+  var app = App { work: spill() }
+  screen = press(edit app, "bx")
+  expect names(screen) == "3B 4B 4A 6B 2A" and screen.contains("Ruled out 2A.")
+  expect listed(screen)[4] == "ruled out 2A shale 41° 200 mm run 2"
+  expect highlighted(edit app, "").contains("3B") and app.work == spill_with_ruling()
+}
+
+test "ruled-out rows keep their order among themselves, and x again takes a ruling back" {
+  var app = App { work: spill() }
+  screen = press(edit app, "b{down.repeat(4)}x{up}x{up.repeat(2)}x")
+  expect names(screen) == "2A 4B 3B 4A 6B" and listed(screen)[4].starts_with("ruled out ! 6B")
+  expect press(edit app, "{down}x").contains("Took back the ruling on 3B.")
+  expect names(press(edit app, "")) == "2A 3B 4B 4A 6B"
+  expect highlighted(edit app, "").starts_with("✓ good 4B")
+  _ = press(edit app, "{escape}uuuu")
+  expect app.work == spill() and app.past.is_empty()
+}
+
+test "a ruling outlasts a restart, moves and flips, until its join is confirmed" {
+  var app = App { work: spill() }
+  _ = press(edit app, "bx")
+  app = App { work: tray_file.decode(tray_file.encode(app.work)) }
+  expect listed(press(edit app, "{down}t")).last() == "ruled out 1B shale 40° 300 mm run 1"
+  expect press(edit app, "{escape}1").contains("✗ poor  ruled out by you")
+
+  swapped = press(edit app, "fg1\rfg2\r {left} ")
+  expect layout(app.work.tray) == "2' 1' | | 3 4 5 6" and swapped.contains("41✗40")
+  expect press(edit app, "c").contains("41✓40") and press(edit app, "c").contains("41✓40")
+}
+
+test "a ruled-out mate is poor if it's brought, and c takes the ruling back in the same step" {
+  var app = App { work: spill_with_ruling() }
+  expect press(edit app, "b{down.repeat(4)}\r").contains("✗ poor  ruled out by you")
+
+  screen = press(edit app, "ub{down.repeat(4)}c")
+  expect screen.contains("took back your ruling") and screen.contains("40✓41")
+  _ = press(edit app, "u")
+  expect app.work == spill_with_ruling()
+}
+
+test "a ruling outlasts a correction, but doesn't pass to a new piece with the same number" {
+  ruled_out = "ruled out 2A shale 41° 190 mm run 2"
+  var app = App { work: spill_with_ruling() }
+  expect listed(press(edit app, "{down}e\x15190\r\r\r\r\r{up}b")).last() == ruled_out
+
+  screen = press(edit app, "{escape}{down}xa190\rshale\r41\r\r70\r{escape}g1\rb")
+  expect listed(screen)[0] == "✓ good 2A shale 41° 190 mm loose"
+  expect listed(press(edit app, "{escape}uug1\rb")).last() == ruled_out
 }

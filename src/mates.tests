@@ -7,7 +7,7 @@ import ./samples { face, shape_of, spill }
 fn summary(work: Restoration, target: Face) -> Text {
   rows = list(work, target).map(mate => {
     mark = if mate.conflicts { "!" } else { "" }
-    "{mate.name.number}{mate.name.letter.text} {mate.join.grade().name}{mark}"
+    "{mate.name.text()} {mate.join.grade().name}{mark}"
   })
 
   rows.join(", ")

@@ -7,8 +7,13 @@ import ./restoration { Restoration }
 // A lane is a flat list of these. `is_fitted` says that a piece is confirmed with the one above it.
 pub data Entry { piece: Piece, is_fitted: Bool }
 
-// The log has the rock for each decimeter.
-pub data Desk { markers: List<Int>, lanes: List<List<Entry>>, log: Map<Int, Rock> }
+// The log has the rock for each decimeter. Each ruling is kept both ways round.
+pub data Desk {
+  markers: List<Int>,
+  lanes: List<List<Entry>>,
+  log: Map<Int, Rock>,
+  rulings: Set<(EndName, EndName)>,
+}
 
 pub fn Desk.of(work: Restoration) -> Desk {
   lanes = work.tray.lanes.map(blocks => blocks.flat_map(block => {
@@ -20,7 +25,29 @@ pub fn Desk.of(work: Restoration) -> Desk {
     for depth in each.span.top..each.span.bottom by 100 { log[depth] = each.rock }
   }
 
-  Desk { markers: work.tray.markers.map(marker => Int(marker)), lanes, log }
+  var rulings = Set<(EndName, EndName)>()
+  for pair in work.tray.rulings {
+    rulings.extend([(pair.first, pair.second), (pair.second, pair.first)])
+  }
+
+  Desk { markers: work.tray.markers.map(marker => Int(marker)), lanes, log, rulings }
+}
+
+fn Entry.upper_end(self) -> EndName {
+  EndName { number: @piece.number, letter: if @piece.is_flipped { :b } else { :a } }
+}
+
+fn Entry.lower_end(self) -> EndName {
+  EndName { number: @piece.number, letter: if @piece.is_flipped { :a } else { :b } }
+}
+
+// Confirms an entry's fit with the one above it, or releases that.
+fn Desk.toggle_fit(edit self, lane: Int, at: Int) {
+  (one, other) = (@lanes[lane][at - 1].lower_end(), @lanes[lane][at].upper_end())
+  @lanes[lane][at].is_fitted = not @lanes[lane][at].is_fitted
+  if @lanes[lane][at].is_fitted {
+    @rulings.retain(ends => ends != (one, other) and ends != (other, one))
+  }
 }
 
 fn length_of(entries: [Entry]) -> Int { entries.sum(entry => entry.piece.shape.length) }
@@ -90,10 +117,11 @@ pub fn Model.apply(edit self, action: Action, highlighted: EndName? = none) {
     :send(0) => _ = @send(desk.lanes.size - 1)
     :send(run) => if run < desk.lanes.size { _ = @send(run - 1) }
     :flip => @flip()
-    :toggle_fit => if edit desk.lanes[@now.lane].get(@now.slot + 1) is some(next) {
-      next.is_fitted = not next.is_fitted
+    :toggle_fit => if @now.slot + 1 < desk.lanes[@now.lane].size {
+      desk.toggle_fit(@now.lane, @now.slot + 1)
       _ = @propose(desk)
     }
+    :mate(side, _, :rule_out) => if highlighted is some(mate) { @toggle_ruling(side, mate) }
     :mate(side, _, choice) => if highlighted is some(mate) { @bring(side, mate, choice) }
     :add_marker(depth) => if not desk.markers.has(100 * depth) { @add_marker(100 * depth) }
     :remove_marker(depth) => if desk.markers.find(100 * depth) is some(at) { @remove_marker(at) }
@@ -215,11 +243,23 @@ fn Model.bring(edit self, side: Side, mate: EndName, choice: Choice) {
   at = if side is :top { first } else { end }
   desk.lanes[@now.lane] = rest[..at] + block + rest[at..]
   if choice is :confirm {
-    desk.lanes[@now.lane][if side is :top { at + block.size } else { at }].is_fitted = true
+    desk.toggle_fit(@now.lane, if side is :top { at + block.size } else { at })
   }
 
   if desk != @now.desk { _ = @propose(desk) }
   @find(mate.number)
+}
+
+fn Model.toggle_ruling(edit self, side: Side, mate: EndName) {
+  entries = @now.desk.lanes[@now.lane]
+  (first, end) = block_around(entries, @now.slot)
+  own = if side is :top { entries[first].upper_end() } else { entries[end - 1].lower_end() }
+  var desk = copy @now.desk
+  for ends in [(own, mate), (mate, own)] {
+    if not desk.rulings.swap_remove(ends) { desk.rulings.add(ends) }
+  }
+
+  _ = @propose(desk)
 }
 
 fn Model.add(edit self, shape: Shape) {
@@ -253,7 +293,8 @@ fn Model.remove(edit self) {
 
   var desk = copy @now.desk
   if block_around(desk.lanes[@now.lane], @now.slot) == (@now.slot, @now.slot + 1) {
-    _ = desk.lanes[@now.lane].remove(@now.slot)
+    number = desk.lanes[@now.lane].remove(@now.slot).piece.number
+    desk.rulings.retain(((one, other)) => one.number != number and other.number != number)
     _ = @propose(desk)
     @is_holding = false
   }

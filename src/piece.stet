@@ -38,6 +38,8 @@ pub table Letter | text: Str {
 // Names one end of one piece, as "3B" does, wherever that lies and whichever way up.
 pub data EndName { number: Number, letter: Letter }
 
+pub fn EndName.text(self) -> Text { "{@number}{@letter.text}" }
+
 pub fn Piece.end(self, side: Side) -> End {
   if side is :top { @top() } else { @bottom() }
 }

@@ -42,9 +42,10 @@ const help = """
   c      confirm its fit with the     E  correct a marker's depth
          next piece, or release it    M  remove a marker
   u, r   undo, redo                   l  enter the original log
-  t, b   list mates for its top, or   q  quit; saving is automatic
-         its bottom. In that list,
-         Enter brings one, and c confirms the fit too
+  t      list mates for its top       q  quit; saving is automatic
+  b      list mates for its bottom
+         In that list, Enter brings a mate, c confirms its fit too,
+         and x rules it out or takes that back.
 
   Depth increases to the right. Under each piece are its break
   angles, and its arrow points from end A to end B.
