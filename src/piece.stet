@@ -45,6 +45,9 @@ pub fn Piece.end(self, side: Side) -> End {
 }
 
 pub fn Piece.end_name(self, side: Side) -> EndName {
+  claim result.number == @number
+  claim @end(side) == if result.letter is :a { @shape.a } else { @shape.b }
+
   EndName { number: @number, letter: if (side is :top) != @is_flipped { :a } else { :b } }
 }
 
@@ -52,6 +55,10 @@ pub fn Piece.end_name(self, side: Side) -> EndName {
 pub data Pair { first: EndName, second: EndName }
 
 pub fn Pair.of(one: EndName, other: EndName) -> Pair {
+  claim (result.first, result.second) == (one, other)
+    or (result.first, result.second) == (other, one)
+  claim result.first.number <= result.second.number
+
   if one.number <= other.number {
     Pair { first: one, second: other }
   } else {
@@ -74,8 +81,14 @@ pub data Block { pieces: List<Piece> } where pieces.size > 0
 
 pub fn Block.length(self) -> Int { @pieces.sum(piece => piece.shape.length) }
 
+pub spec fn Block.has_fit(self, pair: Pair) -> Bool {
+  any i in 1..@pieces.size { Pair.between(@pieces[i - 1], @pieces[i]) == pair }
+}
+
 // The ends that are confirmed as fitting.
 pub fn Block.fits(self) -> List<Pair> {
+  claim every pair: Pair { result.has(pair) == @has_fit(pair) }
+
   List.filled_by(@pieces.size - 1, i => Pair.between(@pieces[i], @pieces[i + 1]))
 }
 

@@ -137,6 +137,7 @@ pub spec fn Restoration.is_judged(self, join: Join, upper: Slot, lower: Slot) ->
   require @has(upper), @has(lower)
 
   if join.upper != upper.piece.bottom() or join.lower != lower.piece.top() { return false }
+  if join.is_ruled_out != @tray.rulings.has(Pair.between(upper.piece, lower.piece)) { return false }
 
   feature = Feature.join(upper.piece.bottom().rock, lower.piece.top().rock)
   offset = length_of(@tray.lanes[lower.place.lane][lower.place.block].pieces[..lower.index])
@@ -308,7 +309,8 @@ fn Restoration.meeting_depths(self, upper: Slot, lower: Slot) -> Range? {
 }
 
 // A join is good only if its angles are within 5°, and the log has its two rocks meeting within
-// 10 mm of a depth where the pieces could have touched. Unless it's confirmed, that's enough.
+// 10 mm of a depth where the pieces could have touched. Unless it's confirmed or ruled out,
+// that's enough.
 pub proof fn good_means_logged(work: Restoration, join: Join, upper: Slot, lower: Slot) {
   require work.has(upper), work.has(lower), work.is_judged(join, upper, lower)
 
@@ -321,7 +323,9 @@ pub proof fn good_means_logged(work: Restoration, join: Join, upper: Slot, lower
   }
 
   claim if join.grade() is :good { is_logged }
-  claim if is_logged and not are_confirmed(upper, lower) { join.grade() is :good }
+  claim if is_logged and not are_confirmed(upper, lower) and not join.is_ruled_out {
+    join.grade() is :good
+  }
 
   spec offset =
     length_of(work.tray.lanes[lower.place.lane][lower.place.block].pieces[..lower.index])
@@ -332,7 +336,20 @@ pub proof fn good_means_logged(work: Restoration, join: Join, upper: Slot, lower
   }
 }
 
-// Nor is the curator warned off a true join. If two pieces could have touched at some depth, and
+// Two ends that she has ruled out make a poor join wherever they meet, whichever is above.
+pub proof fn ruled_out_is_poor(work: Restoration, join: Join, upper: Slot, lower: Slot) {
+  require work.has(upper), work.has(lower), work.is_judged(join, upper, lower)
+
+  spec above = upper.piece.end_name(:bottom)
+  spec below = lower.piece.end_name(:top)
+  claim join.is_ruled_out == any pair in work.tray.rulings {
+    (pair.first == above and pair.second == below) or (pair.first == below and pair.second == above)
+  }
+
+  claim if join.is_ruled_out { join.grade() is :poor }
+}
+
+// The log never warns her off a true join. If two pieces could have touched at some depth, and
 // the log has no other rock there, it doesn't conflict with their join until that's confirmed.
 pub proof fn true_join_never_conflicts(
   work: Restoration,

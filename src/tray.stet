@@ -1,4 +1,6 @@
 // The tray, and every change that can be made to it.
+part proofs/tray
+
 import ./measure { Depth }
 import ./piece { Block, Number, Pair, Piece, Shape, Side }
 
@@ -16,6 +18,20 @@ pub type Tray {
   claim every i in 0..@markers.size - 1 { core_in(@lanes[i]) <= @markers[i + 1] - @markers[i] }
   // No two pieces share a number.
   claim every number: Number { number_count(@lanes, number) <= 1 }
+  claim every pair in @rulings { can_rule_out(@lanes, pair) }
+
+// A ruling is about two different pieces that are there, and isn't against a confirmed fit.
+pub spec fn can_rule_out(lanes: [List<Block>], pair: Pair) -> Bool {
+  pair.first.number < pair.second.number
+    and number_count(lanes, pair.first.number) > 0
+    and number_count(lanes, pair.second.number) > 0
+    and fit_count(lanes, pair) == 0
+}
+
+// How many blocks have these two ends as a confirmed fit.
+pub spec fn fit_count(lanes: [List<Block>], pair: Pair) -> Int {
+  lanes.sum(blocks => blocks.count(block => block.has_fit(pair)))
+}
 
 // How many pieces have this number.
 pub spec fn number_count(lanes: [List<Block>], number: Number) -> Int {
@@ -69,19 +85,26 @@ pub fn Tray.restore(take markers: List<Depth>, take lanes: List<List<Block>>) ->
 // Gives a tray its saved rulings. It's none if one of them names a piece that isn't there, one
 // piece twice, or a confirmed fit.
 pub fn Tray.with_rulings(take self, take rulings: Set<Pair>) -> Tray? {
-  numbers = Set.of(numbers_in(@lanes))
-  fits = Set.of(fits_in(@lanes))
-  for pair in rulings {
-    (first, second) = (pair.first.number, pair.second.number)
-    if first >= second or not numbers.has(first) or not numbers.has(second) or fits.has(pair) {
-      return none
-    }
+  claim (result is not none) == every pair in rulings { can_rule_out(@lanes, pair) }
+  claim if result is some(tray) {
+    tray.markers == @markers and tray.lanes == @lanes and tray.rulings == rulings
   }
 
-  Tray { ..self, rulings }
+  numbers = Set.of(numbers_in(@lanes))
+  fits = Set.of(fits_in(@lanes))
+  prove every number: Number { numbers.has(number) == (number_count(@lanes, number) > 0) }
+  prove every pair: Pair { fits.has(pair) == (fit_count(@lanes, pair) != 0) }
+  are_possible = rulings.all(pair => {
+    (first, second) = (pair.first.number, pair.second.number)
+    first < second and numbers.has(first) and numbers.has(second) and not fits.has(pair)
+  })
+
+  if are_possible { Tray { ..self, rulings } } else { none }
 }
 
 fn fits_in(lanes: [List<Block>]) -> List<Pair> {
+  claim every pair: Pair { result.has(pair) == (fit_count(lanes, pair) > 0) }
+
   lanes.flat_map(blocks => blocks.flat_map(block => block.fits()))
 }
 
@@ -174,6 +197,7 @@ pub fn Tray.add_piece(edit self, take shape: Shape) -> Number {
   spec end = Place { lane: (old @lanes).size - 1, block: (old @lanes)[(old @lanes).size - 1].size }
   claim @lanes[end.lane][end.block].pieces == [Piece { number: result, shape }]
   claim without(@lanes, end) == old @lanes and @markers == old @markers
+  claim @rulings == old @rulings
 
   // It's the lowest number that wasn't in use.
   claim number_count(old @lanes, result) == 0
@@ -206,7 +230,7 @@ pub fn Tray.move(edit self, from: Place, to: Place) {
   }
 
   claim if succeeds { without(@lanes, to) == without(old @lanes, from) }
-  claim @markers == old @markers
+  claim @markers == old @markers and @rulings == old @rulings
 
   if to.lane != from.lane { @check_room(to.lane, @block(from).length()) }
   block = @lanes[from.lane].remove(from.block)
@@ -222,8 +246,14 @@ pub fn Tray.flip(edit self, place: Place) {
 
   claim @lanes[place.lane][place.block] == (old @lanes)[place.lane][place.block].flipped()
   claim without(@lanes, place) == without(old @lanes, place) and @markers == old @markers
+  claim @rulings == old @rulings
 
   @lanes[place.lane][place.block] = @block(place).flipped()
+  prove every pair in @rulings { can_rule_out(@lanes, pair) } by {
+    counts_without(old @lanes, place, pair)
+    counts_without(@lanes, place, pair)
+    flip_adds_no_fit((old @lanes)[place.lane][place.block], pair)
+  }
 }
 
 // Where the upper of two blocks ends up, if the one at `from` is brought to either end of the
@@ -233,9 +263,43 @@ pub fn pair_place(from: Place, target: Place) -> Place {
   if is_from_above { Place { ..target, block: target.block - 1 } } else { target }
 }
 
+pub spec fn would_overfill(tray: Tray, from: Place, lane: Size) -> Bool {
+  require tray.has(from), lane < tray.lanes.size
+
+  lane != from.lane
+    and lane + 1 < tray.markers.size
+    and core_in(tray.lanes[lane]) + core_in([tray.lanes[from.lane][from.block]])
+      > tray.markers[lane + 1] - tray.markers[lane]
+}
+
+// Whether the only difference is that the mate's block has been taken out, and put back whole with
+// the mate against the target. So the other blocks keep their order, and the way that they face.
+pub spec fn is_brought(before: Tray, after: Tray, mate: Face, target: Face) -> Bool {
+  require before.has(mate.place), before.has(target.place), mate.place != target.place
+
+  (from, lane) = (mate.place, target.place.lane)
+  block = before.lanes[from.lane][from.block]
+  turned = if mate.side == target.side { block.flipped() } else { block }
+
+  // This is where the target's block is among those that are left.
+  left = target.place.block
+    - if from.lane == lane and from.block < target.place.block { 1 } else { 0 }
+  at = if target.side is :top { left } else { left + 1 }
+  rest = without(before.lanes, from)
+  after.lanes.size == rest.size
+    and after.lanes[lane] == rest[lane][..at] + [turned] + rest[lane][at..]
+    and (every other in 0..rest.size { other == lane or after.lanes[other] == rest[other] })
+    and after.markers == before.markers
+    and after.rulings == before.rulings
+}
+
 // Moves the mate's block, and flips it if need be, so that the two ends touch.
 pub fn Tray.bring(edit self, mate: Face, target: Face) {
   require @has(mate.place), @has(target.place), mate.place != target.place
+
+  // It's refused only if there's no room, and then nothing changes.
+  claim fails == old would_overfill(self, mate.place, target.place.lane)
+  claim if fails { self == old self } else { is_brought(old self, self, mate, target) }
 
   upper = pair_place(mate.place, target.place)
   to = if target.side is :top { upper } else { Place { ..upper, block: upper.block + 1 } }
@@ -247,7 +311,15 @@ pub fn Tray.bring(edit self, mate: Face, target: Face) {
 pub fn Tray.toggle_ruling(edit self, one: Face, other: Face) {
   require @has(one.place), @has(other.place), one.place != other.place
 
+  spec ends = old Pair.of(@piece_at(one).end_name(one.side), @piece_at(other).end_name(other.side))
+  claim every each: Pair {
+    @rulings.has(each) == ((old @rulings).has(each) != (each == ends))
+  }
+
+  claim @lanes == old @lanes and @markers == old @markers
+
   pair = Pair.of(@piece_at(one).end_name(one.side), @piece_at(other).end_name(other.side))
+  proof ends_apart(self, one, other)
   if @rulings.has(pair) { @rulings.swap_remove(pair) } else { @rulings.add(pair) }
 }
 
@@ -258,10 +330,21 @@ pub fn Tray.confirm_fit(edit self, place: Place) {
 
   claim is_fused(old @lanes, @lanes, place) and @markers == old @markers
 
-  lower = @lanes[place.lane].remove(place.block + 1)
-  pair = Pair.between(@piece_at(Face { place, side: :bottom }), lower.pieces[0])
+  spec upper = (old @lanes)[place.lane][place.block].pieces
+  spec fit =
+    Pair.between(upper[upper.size - 1], (old @lanes)[place.lane][place.block + 1].pieces[0])
+  claim every each: Pair {
+    @rulings.has(each) == ((old @rulings).has(each) and each != fit)
+  }
+
+  below = Face { place: Place { ..place, block: place.block + 1 }, side: :top }
+  pair = Pair.between(@piece_at(Face { place, side: :bottom }), @piece_at(below))
   @rulings.swap_remove(pair)
+  lower = @lanes[place.lane].remove(place.block + 1)
   @lanes[place.lane][place.block].pieces.append(lower.pieces)
+  prove every each in @rulings { can_rule_out(@lanes, each) } by {
+    fusing_keeps_rulings(old @lanes, @lanes, place, each)
+  }
 }
 
 // Breaks a block in two, leaving `count` pieces in the upper one.
@@ -269,11 +352,15 @@ pub fn Tray.release_fit(edit self, place: Place, count: Size) {
   require @has(place), 0 < count < @lanes[place.lane][place.block].pieces.size
 
   claim is_fused(@lanes, old @lanes, place) and @markers == old @markers
+  claim @rulings == old @rulings
   claim @lanes[place.lane][place.block].pieces.size == count
 
   pieces = copy @block(place).pieces
   @lanes[place.lane][place.block] = Block { pieces: pieces[..count] }
   @lanes[place.lane].insert(place.block + 1, Block { pieces: pieces[count..] })
+  prove every pair in @rulings { can_rule_out(@lanes, pair) } by {
+    fusing_keeps_rulings(@lanes, old @lanes, place, pair)
+  }
 }
 
 // Whether the only difference is that the block at `place` and the next one have become one.
@@ -302,6 +389,7 @@ pub fn Tray.correct(edit self, place: Place, index: Size, take shape: Shape) {
   }
 
   claim without(@lanes, place) == without(old @lanes, place) and @markers == old @markers
+  claim @rulings == old @rulings
 
   @check_room(place.lane, shape.length - @block(place).pieces[index].shape.length)
   @lanes[place.lane][place.block].pieces[index].shape = shape
@@ -316,9 +404,22 @@ pub fn Tray.remove_piece(edit self, place: Place) {
   claim if fails { self == old self } else { @lanes == without(old @lanes, place) }
   claim @markers == old @markers
 
+  spec removed = (old @lanes)[place.lane][place.block].pieces[0].number
+  claim if succeeds {
+    every pair: Pair {
+      @rulings.has(pair)
+        == ((old @rulings).has(pair)
+          and pair.first.number != removed
+          and pair.second.number != removed)
+    }
+  }
+
   if @block(place).pieces.size > 1 { fail Refusal.is_fitted }
   number = @lanes[place.lane].remove(place.block).pieces[0].number
   @rulings.retain(pair => not pair.names(number))
+  prove every pair in @rulings { can_rule_out(@lanes, pair) } by {
+    counts_without(old @lanes, place, pair)
+  }
 }
 
 // How many times the lanes hold this very block, with the same pieces facing the same way.
@@ -331,6 +432,7 @@ pub fn Tray.add_marker(edit self, depth: Depth) {
   claim fails == (old @markers).has(depth)
   claim if fails { self == old self } else { is_permutation(@markers, old @markers + [depth]) }
   claim every block: Block { block_count(@lanes, block) == block_count(old @lanes, block) }
+  claim @rulings == old @rulings
 
   if @markers.has(depth) { fail Refusal.marker_exists }
   at = @markers.find_where(marker => marker > depth) else @markers.size
@@ -339,6 +441,7 @@ pub fn Tray.add_marker(edit self, depth: Depth) {
     @lanes[at - 1] = parts.above
     @lanes.insert(at, parts.below)
     @lanes[@lanes.size - 1].append(parts.across)
+    prove every pair: Pair { fit_count(@lanes, pair) == fit_count(old @lanes, pair) }
   } else if not @markers.is_empty() {
     @lanes.insert(if at == 0 { 0 } else { at - 1 }, [])
   }
@@ -378,7 +481,7 @@ fn split(blocks: [Block], room_above: Int, room_below: Int) -> Split {
 // Gives a marker another depth, and leaves every piece where it is.
 pub fn Tray.correct_marker(edit self, from: Depth, to: Depth) {
   spec wanted = (old @markers).map(marker => if marker == from { to } else { marker })
-  claim @lanes == old @lanes
+  claim @lanes == old @lanes and @rulings == old @rulings
   claim @markers == if succeeds { wanted } else { old @markers }
 
   // It's refused exactly when it would change nothing, or would leave a run with no length or with
@@ -411,6 +514,7 @@ pub fn Tray.remove_marker(edit self, depth: Depth) {
   claim succeeds == (old @markers).has(depth)
   claim if fails { self == old self } else { is_permutation(@markers + [depth], old @markers) }
   claim every block: Block { block_count(@lanes, block) == block_count(old @lanes, block) }
+  claim @rulings == old @rulings
 
   at = @markers.find(depth) else fail Refusal.no_such_marker
   if 0 < at < @markers.size - 1 {
