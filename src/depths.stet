@@ -195,9 +195,25 @@ fn loose_ranges(tray: Tray, place: Place) -> List<Range?> {
 // The length of the core that's above a block in its lane, and of the core that's below it.
 pub data Around { above: Int, below: Int }
 
-// The range that the piece at one side of a block would have, if the block lay in this lane.
-pub fn outer_range(tray: Tray, lane: Size, around: Around, block: Block, side: Side) -> Range? {
-  length = block.length()
+// Whether it's the core around this many blocks, from `place` down.
+pub spec fn Around.is_at(self, tray: Tray, place: Place, count: Size) -> Bool {
+  place.lane < tray.lanes.size
+    and place.block + count <= tray.lanes[place.lane].size
+    and @above == core_in(tray.lanes[place.lane][..place.block])
+    and @below == core_in(tray.lanes[place.lane][place.block + count..])
+}
+
+// The range that the piece at one side of a block would have, if the block lay at this place.
+pub fn outer_range(tray: Tray, place: Place, around: Around, block: Block, side: Side) -> Range? {
+  claim every after: Tray {
+    if after.markers == tray.markers
+        and around.is_at(after, place, 1)
+        and after.lanes[place.lane][place.block] == block {
+      is_exact(result, after, place, block.outer_index(side))
+    }
+  }
+
+  (lane, length) = (place.lane, block.length())
   whole = if lane < tray.loose_lane() {
     Range { top: tray.markers[lane] + around.above, bottom: tray.markers[lane + 1] - around.below }
   } else if tray.markers is [top, .., bottom] and length <= bottom - top {

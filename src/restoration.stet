@@ -63,6 +63,20 @@ pub fn Restoration.slots(self, lane: Size) -> List<Slot> {
   slots
 }
 
+// Whether one of a piece's own ends conflicts with the log, at every depth where it could lie.
+pub spec fn Restoration.is_in_conflict(self, slot: Slot) -> Bool {
+  require @has(slot)
+
+  (top_end, bottom_end) =
+    (Feature.end(slot.piece.top().rock), Feature.end(slot.piece.bottom().rock))
+  last = slot.piece.shape.length - 1
+  slot.range is not none and every depth: Int {
+    if @can_lie_at(slot, depth) {
+      @log.conflicts(top_end, depth) or @log.conflicts(bottom_end, depth + last)
+    }
+  }
+}
+
 // Whether the log has this piece's two rocks, the right way up, anywhere in its range.
 pub fn Restoration.verdict(self, slot: Slot) -> Verdict {
   spec top_end = Feature.end(slot.piece.top().rock)
@@ -76,13 +90,9 @@ pub fn Restoration.verdict(self, slot: Slot) -> Verdict {
     }
   }
 
-  claim if @has(slot) {
-    (result is :conflicts)
-      == (slot.range is not none and every depth: Int {
-        if @can_lie_at(slot, depth) {
-          @log.conflicts(top_end, depth) or @log.conflicts(bottom_end, depth + last)
-        }
-      })
+  // The slot may be one that the piece would have after a move.
+  claim every work: Restoration {
+    if work.log == @log and work.has(slot) { (result is :conflicts) == work.is_in_conflict(slot) }
   }
 
   range = slot.range else return :unlogged
@@ -276,14 +286,24 @@ fn Restoration.confirmed_join(self, upper: Slot, lower: Slot, kept: Positions) -
   Join { upper: above, lower: below, log, is_ruled_out: @is_ruled_out(upper, lower) }
 }
 
+// The slots may be those that the pieces would have after a move.
 pub fn Restoration.unconfirmed_join(self, upper: Slot, lower: Slot) -> Join {
-  claim if @has(upper) and @has(lower) and not are_confirmed(upper, lower) {
-    @is_judged(result, upper, lower)
+  claim every work: Restoration {
+    if work.log == @log
+        and work.tray.rulings == @tray.rulings
+        and work.has(upper)
+        and work.has(lower)
+        and not are_confirmed(upper, lower) {
+      work.is_judged(result, upper, lower)
+    }
   }
 
   (above, below) = (upper.piece.bottom(), lower.piece.top())
-  log: Verdict = if @meeting_depths(upper, lower) is some(depths) {
-    prove if @has(upper) and @has(lower) { @can_meet_at(upper, lower, depths.top) }
+  log: Verdict = if meeting_depths(upper, lower) is some(depths) {
+    prove every work: Restoration {
+      if work.has(upper) and work.has(lower) { work.can_meet_at(upper, lower, depths.top) }
+    }
+
     sample = Sample { feature: :join(above.rock, below.rock), offset: 0 }
     @log.verdict([sample], Positions.between(depths.top, depths.bottom))
   } else {
@@ -294,11 +314,13 @@ pub fn Restoration.unconfirmed_join(self, upper: Slot, lower: Slot) -> Join {
 }
 
 // The depths at which two neighbors could touch. If a marker is between them, it's only there.
-fn Restoration.meeting_depths(self, upper: Slot, lower: Slot) -> Range? {
-  claim if @has(upper) and @has(lower) {
-    every depth: Int {
-      @can_meet_at(upper, lower, depth)
-        == (result is some(range) and range.top <= depth <= range.bottom)
+fn meeting_depths(upper: Slot, lower: Slot) -> Range? {
+  claim every work: Restoration {
+    if work.has(upper) and work.has(lower) {
+      every depth: Int {
+        work.can_meet_at(upper, lower, depth)
+          == (result is some(range) and range.top <= depth <= range.bottom)
+      }
     }
   }
 

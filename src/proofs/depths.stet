@@ -38,3 +38,21 @@ proof fn flattened(blocks: [Block]) {
   claim blocks.flat_map(each => each.pieces).size == piece_count(blocks)
   claim length_of(blocks.flat_map(each => each.pieces)) == core_in(blocks)
 }
+
+pub proof fn only_one_is_exact(one: Range?, other: Range?, tray: Tray, place: Place, index: Size) {
+  require tray.has(place), index < tray.lanes[place.lane][place.block].pieces.size
+  require is_exact(one, tray, place, index), is_exact(other, tray, place, index)
+
+  claim one == other
+
+  spec length = tray.lanes[place.lane][place.block].pieces[index].shape.length
+  prove if one is some(range) {
+    can_lie_at(tray, place, index, range.top)
+      and can_lie_at(tray, place, index, range.bottom - length)
+  }
+
+  prove if other is some(range) {
+    can_lie_at(tray, place, index, range.top)
+      and can_lie_at(tray, place, index, range.bottom - length)
+  }
+}
