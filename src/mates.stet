@@ -28,13 +28,9 @@ pub fn list(work: Restoration, target: Face) -> List<Mate> {
   faces = candidates(work.tray, target.place)
   prove every face in faces { can_bring(work.tray, face, target.place) }
   judged = faces.map(face => judge(work, face, target, around))
-  prove every i, mate in judged { mate.face == faces[i] and mate.is_right(work, target) }
   likely = judged.filter(mate => mate.join.measured_grade() is not :poor)
   proof filtered_is_listing(work, target, faces, judged, likely)
-  spec unsorted = likely
-  rows = likely.sorted_by(mate => mate.rank())
-  proof reordered_is_listing(work, target, unsorted, rows)
-  rows
+  likely.sorted_by(mate => mate.rank())
 }
 
 fn Mate.rank(self) -> (Bool, Bool, Int, Int, Int, Int) {

@@ -30,7 +30,6 @@ proof fn position_in_lane(blocks: [Block], block: Int, index: Int) {
 
   spec above = blocks[..block].flat_map(each => each.pieces)
   flattened(blocks[..block])
-  prove blocks == blocks[..block] + [blocks[block]] + blocks[block + 1..]
   prove pieces[..at] == above + blocks[block].pieces[..index]
 }
 

@@ -23,25 +23,9 @@ proof fn filtered_is_listing(
   }
 
   prove every face: Face {
-    rows.count(row => row.face == face) <= judged.count(mate => mate.face == face)
-  }
-
-  prove every face: Face {
     if can_bring(work.tray, face, target.place) and rows.count(row => row.face == face) == 0 {
       any mate in judged { mate.face == face and mate.join.measured_grade() is :poor }
     }
-  }
-}
-
-proof fn reordered_is_listing(work: Restoration, target: Face, rows: [Mate], reordered: [Mate]) {
-  require work.tray.has(target.place),
-    is_listing(rows, work, target),
-    is_permutation(reordered, rows)
-
-  claim is_listing(reordered, work, target)
-
-  prove every face: Face {
-    reordered.count(row => row.face == face) == rows.count(row => row.face == face)
   }
 }
 
@@ -82,7 +66,6 @@ proof fn pair_in_lane(before: Tray, after: Tray, mate: Face, target: Face) {
     prove blocks[..at] == lane[..fixed].without(from.block)
       and blocks[at + 2..] == lane[fixed + 1..]
   } else {
-    core_without(lane[fixed + 1..], from.block - fixed - 1)
     prove blocks[..at] == lane[..fixed]
       and blocks[at + 2..] == lane[fixed + 1..].without(from.block - fixed - 1)
   }

@@ -37,19 +37,6 @@ proof fn fused_fits(upper: Block, lower: Block, fused: Block, pair: Pair) {
     == (upper.has_fit(pair)
       or lower.has_fit(pair)
       or Pair.between(upper.pieces[size - 1], lower.pieces[0]) == pair)
-
-  prove every i in 1..size {
-    Pair.between(upper.pieces[i - 1], upper.pieces[i])
-      == Pair.between(fused.pieces[i - 1], fused.pieces[i])
-  }
-
-  prove every i in 1..lower.pieces.size {
-    Pair.between(lower.pieces[i - 1], lower.pieces[i])
-      == Pair.between(fused.pieces[size + i - 1], fused.pieces[size + i])
-  }
-
-  prove Pair.between(upper.pieces[size - 1], lower.pieces[0])
-    == Pair.between(fused.pieces[size - 1], fused.pieces[size])
 }
 
 // Confirming a fit adds that fit and no other, and releasing it takes away only that one.
@@ -89,8 +76,6 @@ proof fn no_fit_without_piece(lanes: [List<Block>], pair: Pair, number: Number) 
 
   prove every blocks in lanes {
     every block in blocks { not block.has_fit(pair) }
-  } by {
-    fit_needs_pieces(block, pair)
   }
 }
 
@@ -106,13 +91,9 @@ proof fn ends_apart(tray: Tray, one: Face, other: Face) {
   spec block = tray.lanes[one.place.lane][one.place.block]
   spec rest = without(tray.lanes, one.place)
   spec moved = pair_place(one.place, other.place)
-  counts_without(tray.lanes, one.place, pair)
-  counts_without(rest, moved, pair)
   prove rest[moved.lane][moved.block] == tray.lanes[other.place.lane][other.place.block]
   prove block.pieces.count(piece => piece.number == own.number) > 0
   prove number_count(rest, far.number) > 0
-  prove number_count(rest, own.number) == 0
-  prove block.pieces.count(piece => piece.number == far.number) == 0
   fit_needs_pieces(block, pair)
   no_fit_without_piece(rest, pair, own.number)
 }
