@@ -97,3 +97,11 @@ proof fn ends_apart(tray: Tray, one: Face, other: Face) {
   fit_needs_pieces(block, pair)
   no_fit_without_piece(rest, pair, own.number)
 }
+
+pub proof fn fit_is_not_ruled_out(tray: Tray, place: Place, pair: Pair) {
+  require tray.has(place)
+
+  claim if tray.lanes[place.lane][place.block].has_fit(pair) { not tray.rulings.has(pair) }
+
+  counts_without(tray.lanes, place, pair)
+}
