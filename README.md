@@ -41,6 +41,7 @@ In the example, press `↓` `↓` to reach the loose pieces, and `1` to send the
 | `1` to `9`, `0` | Send it to the end of that run, or set it loose. A *run* is the lane between two markers. |
 | `f` | Flip it. |
 | `c` | Confirm its fit with the next piece, or release that fit. |
+| `t`, `b` | List the likely mates of its top or its bottom, or of its block's if it has confirmed fits. |
 | `u`, `r`, `?`, `q` | Undo, redo, help, quit. |
 
 A join is graded by how far apart its two angles are, and by whether the log has those two rocks
@@ -62,6 +63,36 @@ details say so. Otherwise the log can't say, as also for a block with no range.
 | up to 15° | ~ fair | ? weak, or ✗ poor if the rocks differ | ✗ poor |
 | more | ✗ poor | ✗ poor | ✗ poor |
 
+## Finding a mate
+`t` and `b` try both outer ends of every other piece or confirmed block, as if it had been *brought*:
+taken from where it lies, flipped if need be, and put directly against the selected end. It's left
+out if that would overfill the run, or if the angles and the log would make the join poor.
+
+```
+╭ Mates for piece 1, end B: shale 40° ───────────────────────────────────────╮
+│ Grade     ! End Rock                                  Angle Length Now in  │
+│ ✓ good       3B shale                                   43° 200 mm loose   │
+│ ~ fair       4A shale                                   50° 100 mm loose   │
+│ ✓ good    !  6B coal                                    40° 150 mm loose   │
+│ ruled out    2A shale                                   41° 200 mm run 2   │
+│ Run 1 has 700 mm of room left.                                             │
+```
+
+"3B" is end B of piece 3, and the length is all that would move. A `!` says that the piece would
+itself conflict with the log. Rows with no `!` come first, and then they go by the better grade, the
+smaller difference of angles, the lower number, and A before B. Ruled-out rows go after all the others.
+
+| Key | What it does in the list |
+|-|-|
+| `↑`, `↓`, Esc | Choose a row, or close the list. |
+| Enter | Bring it and select it, so that the same key carries on from its far end. |
+| `c` | The same, and confirm the fit too. |
+| `x` | Rule the two ends out, or take that back. |
+
+*Ruled out* means that she has tried the two ends, and they don't fit. Their join is then poor
+wherever they meet, on the screen and in the CSV, whatever the table above gives. The ruling is saved
+with the tray, and lasts until she takes it back, confirms that join or removes either piece.
+
 ## Limits
 - A marker that's added inside a run splits its pieces by a guess: as many as fit stay above it. A
   piece may end up in the wrong run, with a range that misses its true depth. The form says so, and
@@ -71,6 +102,8 @@ details say so. Otherwise the log can't say, as also for a block with no range.
   the terminal and doesn't quit.
 - Rock names are respelled, since only the form that's compared is kept. "Weißstein" is saved as
   "weissstein", and "ψαμμίτης" as "ψαμμίτησ".
+- The list of mates compares each end with all of the log where it could lie. With 1,000 loose pieces
+  and 100 intervals it opens in under 0.1 s, but with 3,000 of each it takes about 4 s.
 - There are seven patterns. The eighth rock has the first one's, and only color tells them apart. The
   legend is one line, which holds about six.
 
@@ -91,9 +124,9 @@ Of every tray, including one that's read from a file:
   when there's no such marker, the depth is the same, it would reach or pass another, or a run would
   be overfilled. The run and the excess that it then gives are right, and nothing changes.
 - A log entry replaces what the log says at its own depths, and at no others.
-- An unconfirmed join is good exactly when its angles are within 5°, and the log has its two rocks
-  meeting within 10 mm of a depth where the two pieces could touch. It conflicts with the log exactly
-  when there's such a depth, and it conflicts at every one.
+- An unconfirmed join is good exactly when it isn't ruled out, its angles are within 5°, and the log
+  has its two rocks meeting within 10 mm of a depth where the two pieces could touch. It conflicts
+  with the log exactly when there's such a depth, and it conflicts at every one.
 - A piece's own two ends are compared with the log in the same way, at just the depths where it
   could lie.
 - A confirmed join is good exactly when its angles are within 5°, and it agrees at a position that's
@@ -101,7 +134,19 @@ Of every tray, including one that's read from a file:
 - So if a confirmed join is good, its block could lie somewhere with no end of any of its pieces in
   conflict. And if it could lie where the log has no other rock at any of those ends, none of its
   joins conflicts.
-- The check that's made of a file's tray and log accepts exactly those that keep their rules.
+- The list of mates has one row for each outer end of each other block, unless bringing it would
+  overfill the run or the angles and the log would make the join poor, and it has no other rows. They're
+  in the order that's given above. A row's end, grade, length and `!` are those that she'd find once it
+  had been brought.
+- Bringing a mate moves its block whole, against the end that was asked for, and leaves every other
+  block in its order and its direction. It's refused exactly when it would overfill the run, and then
+  nothing changes.
+- A join is ruled out exactly when its own two ends are, whichever is above, and then it's poor.
+  Ruling a pair out or taking that back changes no other. Confirming a fit takes back just its own
+  ruling, removing a piece takes away just that piece's, and no other change to the tray touches one.
+- No ruling names a piece that isn't there, one piece twice, or a confirmed fit.
+- The check that's made of a file's tray, rulings and log accepts exactly those that keep their
+  rules.
 
 Each piece, each unconfirmed join and each confirmed block is compared with the log by itself. So
 good joins don't prove that a whole run matches the log. For a loose piece, "could lie" and "could
@@ -114,6 +159,8 @@ it returns, and not that the program never panics.
 - That each key asks for the right change, and that undo and redo step through those changes.
   Generated keys on generated trays are compared with a plain model, src/model.tests. That also
   covers which run a piece ends up in when a marker is added or removed, and in what order.
+- That the list is for the selected end, that the screen shows its rows and the room that's left,
+  and that Enter, `c` and `x` act on the highlighted one. test/mates.py times it.
 - That end A is the upper one until a piece is flipped, which pieces are taken as neighbors, and the
   whole table of grades below good.
 - What the notices and the forms say, and when the details say that a block conflicts with the log.
