@@ -373,9 +373,7 @@ pub proof fn ruled_out_is_poor(work: Restoration, join: Join, upper: Slot, lower
   // So a ruling never spoils a fit that she has confirmed.
   claim if are_confirmed(upper, lower) { not join.is_ruled_out }
 
-  spec block = work.tray.lanes[lower.place.lane][lower.place.block]
   spec fit = Pair.between(upper.piece, lower.piece)
-  prove if are_confirmed(upper, lower) { block.has_fit(fit) }
   tray.fit_is_not_ruled_out(work.tray, lower.place, fit)
 }
 
