@@ -18,6 +18,9 @@ None.
     and the log wouldn't make poor. Enter gives the join the grade that its row showed.
 11. A ruling stays with its own two ends, and their join is poor until I take it back.
 12. Bringing a mate never overfills a run, parts confirmed pieces or reorders any others.
+13. A broken piece's two parts total exactly its old length, so no run's missing length changes, and
+    no other piece's range does.
+14. A break is never refused for lack of room.
 
 ## Other rules
 - No core lies above the first marker or below the last, so the tray's two ends are markers too.
@@ -44,6 +47,10 @@ None.
 - Ruled-out rows are ordered by the grade that they'd have with no ruling.
 - While the list is open, only its own keys work. In an empty one, only Esc does anything.
 - Enter on a mate that's already in place only selects it, and what was undone can still be redone.
+- When a piece breaks, its old end B keeps its rulings and its confirmed fit, under the new piece's
+  number. The break's two faces begin with no rulings.
+- A break's fit is confirmed even if the log conflicts with it, and is graded like any other.
+- `s` puts a held piece down even if it's too short to break.
 - A marker that's added inside a run keeps as many pieces above it as fit, and puts the rest below.
   If they don't fit there, the first of them goes loose, with any that are confirmed with it.
 - Removing a marker joins its two runs. If it's the first or the last, its run's pieces go loose.
