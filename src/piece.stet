@@ -28,6 +28,17 @@ pub fn Piece.bottom(self) -> End {
   if @is_flipped { @shape.a } else { @shape.b }
 }
 
+// The two parts of a piece that has broken this far from end A, from the top down. The one with
+// end B gets the new number.
+pub fn Piece.parts(self, distance: Length, face: End, number: Number) -> List<Piece> {
+  require distance < @shape.length
+
+  with_a = Piece { ..self, shape: Shape { length: distance, a: @shape.a, b: face } }
+  rest = Shape { length: @shape.length - distance, a: face, b: @shape.b }
+  with_b = Piece { ..self, number, shape: rest }
+  if @is_flipped { [with_b, with_a] } else { [with_a, with_b] }
+}
+
 pub type Side = top | bottom
 
 pub table Letter | text: Str {
@@ -73,6 +84,17 @@ pub fn Pair.between(upper: Piece, lower: Piece) -> Pair {
 
 pub fn Pair.names(self, number: Number) -> Bool {
   @first.number == number or @second.number == number
+}
+
+// The same two ends, once the one that was called `from` is called `to`.
+pub fn Pair.renamed(self, from: EndName, to: EndName) -> Pair {
+  if @first == from {
+    Pair.of(to, @second)
+  } else if @second == from {
+    Pair.of(@first, to)
+  } else {
+    self
+  }
 }
 
 // Pieces that are confirmed as fitting together, from the top down. A piece with no confirmed fit

@@ -1,8 +1,8 @@
 // The tray, and every change that can be made to it.
 part proofs/tray
 
-import ./measure { Depth }
-import ./piece { Block, Number, Pair, Piece, Shape, Side }
+import ./measure { Depth, Length }
+import ./piece { Block, End, EndName, Number, Pair, Piece, Shape, Side }
 
 // A lane is a row of blocks, from the top down. Lane i is the run of core between markers i and
 // i + 1. One more lane comes last, for the loose pieces that haven't been placed.
@@ -192,6 +192,15 @@ fn Tray.check_room(self, lane: Size, added: Int) {
   }
 }
 
+// The lowest number that isn't in use.
+fn Tray.free_number(self) -> Number {
+  used = Set.of(numbers_in(@lanes))
+  var number: Number = 1
+  while used.has(number) { number += 1 }
+
+  number
+}
+
 // Adds a piece at the end of the loose lane, and returns the number to write on it.
 pub fn Tray.add_piece(edit self, take shape: Shape) -> Number {
   spec end = Place { lane: (old @lanes).size - 1, block: (old @lanes)[(old @lanes).size - 1].size }
@@ -203,10 +212,7 @@ pub fn Tray.add_piece(edit self, take shape: Shape) -> Number {
   claim number_count(old @lanes, result) == 0
   claim every lower in 1..result { number_count(old @lanes, lower) == 1 }
 
-  used = Set.of(numbers_in(@lanes))
-  var number: Number = 1
-  while used.has(number) { number += 1 }
-
+  number = @free_number()
   loose = @loose_lane()
   @lanes[loose].push(Block { pieces: [Piece { number, shape }] })
   number
@@ -393,6 +399,29 @@ pub fn Tray.correct(edit self, place: Place, index: Size, take shape: Shape) {
 
   @check_room(place.lane, shape.length - @block(place).pieces[index].shape.length)
   @lanes[place.lane][place.block].pieces[index].shape = shape
+}
+
+// Breaks one of a block's pieces this far from its end A, and returns the number to write on the
+// part with end B. Both parts stay in the block, so their fit is confirmed.
+pub fn Tray.break_piece(
+  edit self,
+  place: Place,
+  index: Size,
+  distance: Length,
+  face: End,
+) -> Number {
+  require @has(place), index < @lanes[place.lane][place.block].pieces.size
+  require distance < @lanes[place.lane][place.block].pieces[index].shape.length
+
+  number = @free_number()
+  pieces = copy @block(place).pieces
+  parts = pieces[index].parts(distance, face, number)
+  @lanes[place.lane][place.block] = Block { pieces: pieces[..index] + parts + pieces[index + 1..] }
+
+  // The old end B is on the new piece now, and its rulings go with it.
+  end_b = EndName { number: pieces[index].number, letter: :b }
+  @rulings = Set.of(@rulings.map(pair => pair.renamed(end_b, EndName { number, letter: :b })))
+  number
 }
 
 // Removes a piece that was entered by mistake. Its fits have to be released first. Its rulings go

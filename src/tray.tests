@@ -1,4 +1,4 @@
-import ./samples { layout, shale, tray_of }
+import ./samples { face, layout, shale, shape_of, tray_of }
 
 fn at(lane: Size, block: Size) -> Place { Place { lane, block } }
 
@@ -131,4 +131,38 @@ test "a block that would overfill the run is neither brought nor flipped" {
   (mate, target) = (Face { place: at(1, 0), side: :top }, Face { place: at(0, 0), side: :top })
   expect tray.bring(mate, target) fails :too_long(1)
   expect layout(tray) == "1 | 2"
+}
+
+fn coal_face() -> End { End { rock: "coal", angle: 55 } }
+
+test "a broken piece's parts lie where it lay, facing as it did, and keep its fits" {
+  (is_flipped, expected) = each((false, "1=2=5=3 4 |"), (true, "1=5'=2'=3 4 |"))
+  var tray = tray_of([0, 1000], [[100, 400, 200, 300]])
+  if is_flipped { tray.flip(at(0, 1)) }
+  for _ in 0..2 { tray.confirm_fit(at(0, 0)) }
+
+  expect tray.break_piece(at(0, 0), 1, 150, coal_face()) == 5
+  expect layout(tray) == expected and tray.missing(0) == 0
+  shapes = tray.pieces().sorted_by(piece => piece.number).map(piece => piece.shape)
+  expect shapes[1] == shape_of(150, ("shale", 30), ("coal", 55))
+  expect shapes[4] == shape_of(250, ("coal", 55), ("shale", 60))
+}
+
+fn ruled_out(tray: Tray) -> List<Text> {
+  tray.rulings.map(pair => "{pair.first.text()} {pair.second.text()}")
+}
+
+test "a broken piece's rulings stay with their own ends, whatever the new number is" {
+  (removed, expected): (Size, List<Text>) =
+    each((0, ["1B 2A", "1B 4A", "3A 4A", "2B 4B"]), (4, ["2A 5B", "4A 5B", "3A 4A", "2B 4B"]))
+  var tray = tray_of([], [[100, 100, 100, 100, 100]])
+  tray.toggle_ruling(face(0, 2, :bottom), face(0, 1, :top))
+  tray.toggle_ruling(face(0, 2, :bottom), face(0, 3, :top))
+  tray.toggle_ruling(face(0, 2, :top), face(0, 3, :top))
+  tray.toggle_ruling(face(0, 1, :bottom), face(0, 3, :bottom))
+  if each(false, true) { tray.flip(at(0, 2)) }
+  tray.remove_piece(at(0, removed))
+
+  _ = tray.break_piece(at(0, if removed == 0 { 1 } else { 2 }), 0, 40, coal_face())
+  expect ruled_out(tray) == expected
 }
