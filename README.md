@@ -36,6 +36,7 @@ In the example, press `↓` `↓` to reach the loose pieces, and `1` to send the
 | `E` | Correct a marker's depth. Every piece stays in its run, so it's refused if the marker would reach or pass another, or a run would be overfilled. |
 | `l` | Enter the original log, an interval at a time. |
 | `a`, `e`, `x` | Add pieces, edit one or remove one. Lengths are in millimeters, and angles in degrees to the core's axis. |
+| `s` | Record that a piece has broken in two. |
 | Arrows, `g` | Select a piece, or go to one by its number. |
 | Space | Hold the piece, so that the arrows move it, or put it down. |
 | `1` to `9`, `0` | Send it to the end of that run, or set it loose. A *run* is the lane between two markers. |

@@ -48,6 +48,7 @@ pub type Command =
   | redo
   | add_pieces
   | correct_piece
+  | break_piece
   | remove_piece
   | find_piece
   | add_marker
@@ -88,6 +89,7 @@ fn App.dispatch(edit self, command: Command) {
     }
     :add_pieces => @form = form.new_piece()
     :correct_piece => if @selected() is some(slot) { @form = form.correction(slot.piece) }
+    :break_piece => @ask_about_break()
     :remove_piece => @remove_piece()
     :find_piece => @form = form.search()
     :add_marker => @form = form.new_marker()
@@ -238,6 +240,16 @@ fn App.toggle_ruling(edit self) {
   @mate_list = MateList { ..open, rows: mates.list(@work, open.target) }
 }
 
+fn App.ask_about_break(edit self) {
+  @is_holding = false
+  match @selected()?.piece {
+    none => @notice = "No piece is selected."
+    some(piece) if piece.shape.length == 1 =>
+      @notice = "Piece {piece.number} is only 1 mm, which is too short to break."
+    some(piece) => @form = form.breakage(piece)
+  }
+}
+
 fn App.remove_piece(edit self) {
   slot = @selected() else return
   @change((edit work) => work.tray.remove_piece(slot.place))
@@ -300,6 +312,14 @@ fn App.carry_out(edit self, filled: Form) -> Form? {
       shape = filled.shape()
       slot = @selected() else panic("the cursor can't move while a form is open")
       @change((edit work) => work.tray.correct(slot.place, slot.index, shape))
+      none
+    }
+    :break_piece => {
+      slot = @selected() else panic("the cursor can't move while a form is open")
+      (distance, face) = filled.break_in(slot.piece.shape)
+      var number: Number = 1
+      @change((edit work) => number = work.tray.break_piece(slot.place, slot.index, distance, face))
+      @notice = "The new piece is {number}. Write that number on the part with the old end B."
       none
     }
     :find_piece => {

@@ -1,11 +1,12 @@
 // The forms that the curator fills in, and how their text is read.
-import ./measure { Angle, Depth, meters_text }
+import ./measure { Angle, Depth, Length, length_text, meters_text }
 import ./piece { End, Number, Piece, Rock, Shape, parse_rock }
 import ./rock_log { Span }
 
 pub type Purpose =
   | add_piece
   | correct_piece
+  | break_piece
   | find_piece
   | add_marker
   | correct_marker
@@ -38,6 +39,17 @@ pub fn correction(piece: Piece) -> Form {
   var fields = new_piece().fields
   for at, value in values { fields[at].value = value }
   Form { purpose: :correct_piece, title: "Correct piece {piece.number}", fields }
+}
+
+pub fn breakage(piece: Piece) -> Form {
+  fields: List<Field> = [
+    Field { label: "Distance", hint: "millimeters from end A to the break" },
+    Field { label: "Break rock", hint: "blank for the same as end A" },
+    Field { label: "Break angle", hint: "to the axis, 90 is square" },
+  ]
+
+  title = "Break piece {piece.number}, which is {length_text(piece.shape.length)}"
+  Form { purpose: :break_piece, title, fields }
 }
 
 pub fn search() -> Form {
@@ -99,6 +111,19 @@ pub fn Form.shape(self) -> Shape {
   a = End { rock, angle: @angle(2) }
   b = End { rock: parse_rock(@fields[3].value) else rock, angle: @angle(4) }
   Shape { length, a, b }
+}
+
+// How far from end A a piece of this shape has broken, and what the break is like.
+pub fn Form.break_in(self, shape: Shape) -> (Length, End) {
+  if measure.parse_length(@fields[0].value) is some(distance) and distance < shape.length {
+    return (
+      distance,
+      End { rock: parse_rock(@fields[1].value) else shape.a.rock, angle: @angle(2) },
+    )
+  }
+
+  message = "Give whole millimeters, from 1 to {shape.length - 1}."
+  fail Mistake { field: 0, message }
 }
 
 fn Form.angle(self, field: Size) -> Angle {

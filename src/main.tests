@@ -5,7 +5,7 @@ import tasks
 import unix { FakeTerminal }
 import extra/tui
 import ./restoration { Restoration }
-import ./samples { layout, worked_example }
+import ./samples { brittle, layout, shape_of, worked_example }
 
 with Env = FakeEnv { vars: Map(), arguments: ["tray.json"] },
   Fs, Disk, FileInfo, FileControl = FakeDisk.new(),
@@ -39,6 +39,18 @@ test "the work is saved, and the next run carries on from it" {
 
   Stdin.after(1s, "{add_piece}q")
   expect main() == 0 and saved_layout() == "1 2"
+}
+
+test "a piece that was broken is still broken in the next run" {
+  run_as_written()
+  Fs.files["tray.json"] = tray_file.encode(brittle()).into_bytes()
+  Stdin.after(1s, "g2\rs150\r\r55\rurq")
+  expect main() == 0 and saved_layout() == "1 2=5 | 3 4"
+
+  Stdin.after(1s, "g5\rfq")
+  expect main() == 0 and saved_layout() == "1 5'=2' | 3 4"
+  expect storage.open("tray.json").0.tray.pieces()[1..3].map(piece => piece.shape)
+    == [shape_of(250, ("shale", 55), ("coal", 70)), shape_of(150, ("shale", 41), ("shale", 55))]
 }
 
 test "Ctrl-C saves, but isn't a success" {

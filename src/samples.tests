@@ -120,6 +120,18 @@ pub fn spill_with_ruling() -> Restoration {
   work
 }
 
+// Pieces 1 and 2 are in a run that has 300 mm missing, and 3 and 4 are loose.
+pub fn brittle() -> Restoration {
+  lanes: List<List<Shape>> = [
+    [shape_of(300, ("shale", 90), ("shale", 40)), shape_of(400, ("shale", 41), ("coal", 70))],
+    [shape_of(200, ("coal", 60), ("coal", 43)), shape_of(100, ("coal", 44), ("coal", 37))],
+  ]
+  var work = Restoration { tray: tray_with([10_000, 11_000], lanes) }
+  work.log.record(Span { top: 10_000, bottom: 10_500 }, "shale")
+  work.log.record(Span { top: 10_500, bottom: 11_000 }, "coal")
+  work
+}
+
 // Shows a tray as in "1 2'=3 | | 4", with | between lanes, = for a fit and ' for a flipped piece.
 pub fn layout(tray: Tray) -> Text {
   lanes = tray.lanes.map(blocks => blocks.map(block => {

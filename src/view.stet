@@ -25,6 +25,7 @@ const bindings: List<(Key, Command)> = [
   (:char('r'), :redo),
   (:char('a'), :add_pieces),
   (:char('e'), :correct_piece),
+  (:char('s'), :break_piece),
   (:char('x'), :remove_piece),
   (:char('g'), :find_piece),
   (:char('m'), :add_marker),
@@ -36,14 +37,14 @@ const bindings: List<(Key, Command)> = [
 const help = """
   ←↑↓→   select a piece               a  add pieces
   Space  hold it, for arrows to move  e  edit the piece
-  1-9    send it to that run          x  remove the piece
-  0      set it loose                 g  go to a piece's number
-  f      flip it                      m  add depth markers
-  c      confirm its fit with the     E  correct a marker's depth
-         next piece, or release it    M  remove a marker
-  u, r   undo, redo                   l  enter the original log
-  t      list mates for its top       q  quit; saving is automatic
-  b      list mates for its bottom
+  1-9    send it to that run          s  record that it broke in two
+  0      set it loose                 x  remove the piece
+  f      flip it                      g  go to a piece's number
+  c      confirm its fit with the     m  add depth markers
+         next piece, or release it    E  correct a marker's depth
+  u, r   undo, redo                   M  remove a marker
+  t      list mates for its top       l  enter the original log
+  b      list mates for its bottom    q  quit; saving is automatic
          In that list, Enter brings a mate, c confirms its fit too,
          and x rules it out or takes that back.
 

@@ -1,5 +1,7 @@
 import ./actions { Actions, Start }
-import ./samples { layout, spill_with_ruling, tray_of, worked_example }
+import ./samples {
+  brittle, layout, shape_of, spill_with_ruling, tray_of, tray_with, worked_example,
+}
 import ./measure { Depth, Length }
 import ./piece { End, Number, Piece }
 import ./restoration { Restoration }
@@ -305,7 +307,7 @@ test "the rules hold whatever is pressed, and all of it can be undone" (
 test "a screen of any size can be drawn" {
   size = (each(0, 1, 6, 20, 300), each(0, 1, 9, 12))
   var app = App { work: worked_example() }
-  expect press(edit app, each("", "c ", "cf", "a", "E", "m10.3\r", "?", "b", "t"), size)
+  expect press(edit app, each("", "c ", "cf", "a", "E", "m10.3\r", "?", "b", "t", "s"), size)
       .lines().size
     <= size.1
 }
@@ -401,4 +403,111 @@ test "confirming a ruled-out join takes the ruling back, and releasing the fit d
   expect press(edit app, "c").contains("40✓41")
   expect not press(edit app, "c").contains("ruling")
   expect press(edit app, "uuu").contains("40✗41")
+}
+
+// The selected piece, as in "2: 150 mm, shale 41° over shale 55°, 10.300–10.750 m".
+fn selection(app: App) -> Text {
+  slot = app.selected() else panic("a piece is selected")
+  range = slot.range else panic("it has a range")
+  (piece, top, bottom) = (slot.piece, slot.piece.top(), slot.piece.bottom())
+  ends = "{top.rock} {top.angle}° over {bottom.rock} {bottom.angle}°"
+  "{piece.number}: {piece.shape.length} mm, {ends}, {measure.span_text(range.top, range.bottom)}"
+}
+
+fn described(take app: App, number: Number) -> Text {
+  _ = press(edit app, "g{number}\r")
+  selection(app)
+}
+
+test "s breaks the selected piece into two that are confirmed, in one step" {
+  var app = App { work: brittle() }
+  expect press(edit app, "{right}s").contains("Break piece 2, which is 400 mm")
+  app.form = none
+  screen = press(edit app, "s150\r\r55\r")
+  expect layout(app.work.tray) == "1 2=5 | 3 4" and screen.contains("11.000 m  300 mm missing")
+  expect selection(app) == "2: 150 mm, shale 41° over shale 55°, 10.300–10.750 m"
+  expect described(app, 5) == "5: 250 mm, shale 55° over coal 70°, 10.450–11.000 m"
+  expect screen.contains("✓ good  shale 55° fits 5's shale 55°") and app.form is none
+  expect screen.contains("The new piece is 5. Write that number on the part with the old end B.")
+
+  broken = copy app.work
+  _ = press(edit app, "u")
+  expect app.work == brittle() and app.past.is_empty()
+  _ = press(edit app, "r")
+  expect app.work == broken
+}
+
+test "if end B was up, the new piece is the upper one" {
+  var app = App { work: brittle() }
+  _ = press(edit app, "{right}fs150\r\r55\r")
+  expect layout(app.work.tray) == "1 5'=2' | 3 4"
+  expect described(app, 5) == "5: 250 mm, coal 70° over shale 55°, 10.300–10.850 m"
+  expect selection(app) == "2: 150 mm, shale 55° over shale 41°, 10.550–11.000 m"
+}
+
+test "a piece that breaks keeps its confirmed fit, and the other piece keeps its range" {
+  var app = App { work: brittle() }
+  _ = press(edit app, "{down}c")
+  expect described(app, 4) == "4: 100 mm, coal 44° over coal 37°, 10.200–11.000 m"
+  _ = press(edit app, "s50\r Coal\r20\r")
+  expect layout(app.work.tray) == "1 2 | 3=5=4"
+  expect selection(app) == "3: 50 mm, coal 60° over coal 20°, 10.000–10.750 m"
+  expect described(app, 4) == "4: 100 mm, coal 44° over coal 37°, 10.200–11.000 m"
+  _ = press(edit app, "f")
+  expect layout(app.work.tray) == "1 2 | 4'=5'=3'"
+}
+
+test "a break with a bad distance or angle is refused, and changes nothing" {
+  (distance, angle, reason) = each(
+    ("0", "55", "from 1 to 399."),
+    ("400", "55", "from 1 to 399."),
+    ("21.5", "55", "from 1 to 399."),
+    ("", "91", "from 1 to 399."),
+    ("150", "91", "from 0 to 90."),
+    ("150", "", "from 0 to 90."),
+  )
+  var app = App { work: brittle() }
+  expect press(edit app, "{right}s{distance}\r\r{angle}\r").contains(reason)
+  expect press(edit app, "{escape}u").contains("nothing to undo") and app.work == brittle()
+}
+
+test "a refused break goes back to the field that's at fault, and a new form begins at the first" {
+  keys = each("400\r\r9\r\x7f\r\r\r", "40\r\r91\r\x7f\r", "7\r\r91\r{escape}s40\r\r9\r")
+  var app = App { work: brittle() }
+  _ = press(edit app, "{right}s{keys}")
+  expect selection(app) == "2: 40 mm, shale 41° over shale 9°, 10.300–10.640 m"
+}
+
+test "the part with end B gets the lowest free number" {
+  var app = App { work: brittle() }
+  expect press(edit app, "xg4\rs30\r\r10\r").contains("The new piece is 1.")
+  expect layout(app.work.tray) == "2 | 3 4=1"
+  expect described(app, 1) == "1: 70 mm, coal 10° over coal 37°, 10.030–11.000 m"
+}
+
+test "a piece in a full run can be broken, down to a part of 1 mm that can't" {
+  whole = shape_of(400, ("shale", 90), ("shale", 40))
+  var app = App { work: Restoration { tray: tray_with([10_000, 10_400], [[whole]]) } }
+  expect press(edit app, "s399\rcoal\r80\r").contains("10.400 m  complete")
+  expect press(edit app, right).contains("exactly at 10.399–10.400 m")
+  expect selection(app) == "2: 1 mm, coal 80° over shale 40°, 10.399–10.400 m"
+  expect press(edit app, each("s", " s")).contains("too short")
+  expect app.form is none and not app.is_holding
+  expect press(edit app, "{left}c{right}0").contains("10.400 m  1 mm missing")
+}
+
+test "s puts a held piece down, and says so if no piece is selected" {
+  var app = App { work: brittle() }
+  expect press(edit app, " s").contains("Break piece 1") and not app.is_holding
+
+  app = App {}
+  expect press(edit app, "s").contains("No piece is selected.") and app.form is none
+}
+
+test "a join that was ruled out is still ruled out once either of its pieces has broken" {
+  var app = App { work: spill_with_ruling() }
+  screen = press(edit app, "s100\r\r20\rg2\r1s50\r\r30\r")
+  expect layout(app.work.tray).starts_with("1=7 2=8 |")
+  expect screen.contains("ruled out by you: shale 41° meets 7's shale 40°")
+  expect screen.contains("20✓20") and screen.contains("40✗41")
 }
