@@ -1,5 +1,5 @@
 // Generated trays, and generated things for the curator to do to them.
-import ./piece { End, Rock, Shape, Side }
+import ./piece { End, Piece, Rock, Shape, Side }
 import ./restoration { Restoration }
 import ./rock_log { Span }
 import ./samples { worked_example }
@@ -34,6 +34,15 @@ fn Sketch.typed(self) -> List<Text> {
   ["{shape.length}", shape.a.rock, "{shape.a.angle}", shape.b.rock, "{shape.b.angle}"]
 }
 
+// Where a piece breaks. Some of these are too far for it, and some leave a part of 1 mm.
+pub table Distance | millimeters: Int {
+  chip             | 1
+  short            | 50
+  nearly_whole     | 99
+  whole            | 100
+  long             | 300
+}
+
 // What she does with a row in the list of mates.
 pub table Choice | key: Str {
   bring          | "\r"
@@ -55,6 +64,7 @@ pub type Action =
   | log(Decimeter, Decimeter, Kind?)
   | add(Sketch)
   | correct(Field, Sketch)
+  | snap(Distance, Kind?, angle: Small)
   | remove
   | find(Small)
   | undo
@@ -62,8 +72,9 @@ pub type Action =
 
 pub type Actions = List<Action> where it.size <= 24
 
-// With no piece selected, `e` opens no form and `b` no list, so she doesn't go on to type in one.
-pub fn Action.keys(self, has_selection: Bool) -> Text {
+// If a key opens no form or list, as with no piece selected, she doesn't go on to type in one.
+pub fn Action.keys(self, selected: Piece?) -> Text {
+  has_selection = selected is not none
   arrows = [up, down, left, right]
   match self {
     :select(arrow) => arrows[arrow]
@@ -88,6 +99,9 @@ pub fn Action.keys(self, has_selection: Bool) -> Text {
       at = Int(field)
       "e{"\r".repeat(at)}\x15{sketch.typed()[at]}{"\r".repeat(5 - at)}{escape}"
     }
+    :snap(_, _, _) if not has_selection or selected?.shape.length == 1 => "s"
+    :snap(distance, kind, angle) =>
+      "s{distance.millimeters}\r{kind?.name else ""}\r{5 * angle}\r{escape}"
     :remove => "x"
     :find(number) => "g{number}\r{escape}"
     :undo => "u"

@@ -16,7 +16,7 @@ fn check_against_model(start: Start, actions: [Action]) {
   var model = Model { now: Snapshot { desk: Desk.of(app.work) } }
   for action in actions {
     model.apply(action, highlighted(app, action))
-    _ = press(edit app, action.keys(app.selected() is not none), size: (20, 6))
+    _ = press(edit app, action.keys(app.selected()?.piece), size: (20, 6))
     expect Desk.of(app.work) == model.now.desk
     expect (app.cursor.lane, app.cursor.slot) == (model.now.lane, model.now.slot)
     expect app.is_holding == model.is_holding and app.form is none and app.mate_list is none
@@ -35,7 +35,7 @@ test "a long session agrees with the model too" (start: Start, actions: [Action;
   check_against_model(start, actions)
 }
 
-// A ruling seldom meets a later confirmation or removal by chance, so this begins with many.
+// A ruling seldom meets a confirmation, a break or a removal by chance, so this begins with many.
 test "a session that begins with rulings agrees with the model" (
   start: Start,
   actions: [Action; 40],

@@ -1,7 +1,8 @@
 // What each key should do, written from README.md and NOTES.md. It's slow and plain, and must share
 // no code with the program's tray, log or commands.
 import ./actions { Action, Arrow, Choice, Field }
-import ./piece { EndName, Piece, Rock, Shape, Side }
+import ./measure { Angle }
+import ./piece { End, EndName, Piece, Rock, Shape, Side }
 import ./restoration { Restoration }
 
 // A lane is a flat list of these. `is_fitted` says that a piece is confirmed with the one above it.
@@ -146,6 +147,7 @@ pub fn Model.apply(edit self, action: Action, highlighted: EndName? = none) {
     }
     :add(sketch) => @add(sketch.shape())
     :correct(field, sketch) => @correct(field, sketch.shape())
+    :snap(distance, kind, angle) => @snap(distance.millimeters, kind?.rock(), 5 * angle)
     :remove => @remove()
     :find(number) => @find(number)
     :undo => if @past.pop() is some(snapshot) {
@@ -164,6 +166,7 @@ pub fn Model.apply(edit self, action: Action, highlighted: EndName? = none) {
     | :log(_, _, _)
     | :add(_)
     | :correct(_, _)
+    | :snap(_, _, _)
     | :find(_)
   if opens_form or action is :mate(_, _, _) or @selected() is none { @is_holding = false }
 }
@@ -262,12 +265,15 @@ fn Model.toggle_ruling(edit self, side: Side, mate: EndName) {
   _ = @propose(desk)
 }
 
-fn Model.add(edit self, shape: Shape) {
-  var desk = copy @now.desk, number = 1
-  while desk.lanes.any(entries => entries.any(entry => entry.piece.number == number)) {
-    number += 1
-  }
+fn Desk.unused_number(self) -> Int {
+  var number = 1
+  while @lanes.any(entries => entries.any(entry => entry.piece.number == number)) { number += 1 }
+  number
+}
 
+fn Model.add(edit self, shape: Shape) {
+  var desk = copy @now.desk
+  number = desk.unused_number()
   desk.lanes[desk.lanes.size - 1].push(Entry { piece: Piece { number, shape }, is_fitted: false })
   _ = @propose(desk)
   @find(number)
@@ -283,6 +289,30 @@ fn Model.correct(edit self, field: Field, typed: Shape) {
     :a_angle => shape.a.angle = typed.a.angle
     :b_rock => shape.b.rock = typed.b.rock
     :b_angle => shape.b.angle = typed.b.angle
+  }
+
+  _ = @propose(desk)
+}
+
+fn Model.snap(edit self, distance: Int, rock: Rock?, angle: Angle) {
+  whole = @selected() else return
+  if not 1 <= distance < whole.shape.length { return }
+
+  var desk = copy @now.desk, kept = copy whole, added = copy whole
+  face = End { rock: rock else whole.shape.a.rock, angle }
+  (kept.shape.length, kept.shape.b) = (distance, face)
+  (added.shape.length, added.shape.a) = (whole.shape.length - distance, face)
+  added.number = desk.unused_number()
+
+  (upper, lower) = if whole.is_flipped { (added, kept) } else { (kept, added) }
+  desk.lanes[@now.lane][@now.slot].piece = upper
+  desk.lanes[@now.lane].insert(@now.slot + 1, Entry { piece: lower, is_fitted: true })
+
+  was = EndName { number: whole.number, letter: :b }
+  now = EndName { number: added.number, letter: :b }
+  desk.rulings.retain(((one, other)) => one != was and other != was)
+  for (one, other) in @now.desk.rulings {
+    if one == was { desk.rulings.extend([(now, other), (other, now)]) }
   }
 
   _ = @propose(desk)

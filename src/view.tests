@@ -2,6 +2,7 @@ import ./actions { Actions, Start }
 import ./samples {
   brittle, layout, shape_of, spill_with_ruling, tray_of, tray_with, worked_example,
 }
+import ./depths { Range }
 import ./measure { Depth, Length }
 import ./piece { End, Number, Piece }
 import ./restoration { Restoration }
@@ -266,7 +267,7 @@ test "the rules hold whatever is pressed, and all of it can be undone" (
   for action in actions {
     (pieces_before, fits_before) = (measurements(app.work), fits(app.work))
     (selected, lanes_before) = (app.selected()?.piece.number, app.work.tray.lanes)
-    _ = press(edit app, action.keys(selected is not none), size: (20, 6))
+    _ = press(edit app, action.keys(app.selected()?.piece), size: (20, 6))
     tray = app.work.tray
     screen = press(edit app, "", size: (80, 10 + 4 * tray.lanes.size + tray.pieces().size))
 
@@ -278,6 +279,11 @@ test "the rules hold whatever is pressed, and all of it can be undone" (
         expect others(pieces, app.selected()?.piece.number) == pieces_before
       }
       :correct(_, _) | :remove => expect others(pieces, selected) == others(pieces_before, selected)
+      :snap(_, _, _) => {
+        expect others(pieces_before, selected).all(piece => pieces.has(piece))
+        expect pieces.sum(piece => piece.shape.length)
+          == pieces_before.sum(piece => piece.shape.length)
+      }
       else => expect pieces == pieces_before
     }
 
@@ -285,6 +291,8 @@ test "the rules hold whatever is pressed, and all of it can be undone" (
     match action {
       :toggle_fit | :undo | :redo => {}
       :mate(_, _, :confirm) => expect fits(app.work).has_all(fits_before)
+      :snap(_, _, _) =>
+        expect fits(app.work).size - fits_before.size == pieces.size - pieces_before.size
       else => expect fits(app.work) == fits_before
     }
 
@@ -510,4 +518,30 @@ test "a join that was ruled out is still ruled out once either of its pieces has
   expect layout(app.work.tray).starts_with("1=7 2=8 |")
   expect screen.contains("ruled out by you: shale 41° meets 7's shale 40°")
   expect screen.contains("20✓20") and screen.contains("40✗41")
+}
+
+// What each piece's range is, by its number.
+fn ranges(work: Restoration) -> Map<Number, Range?> {
+  slots = List.filled_by(work.tray.lanes.size, lane => work.slots(lane)).flat_map(lane => lane)
+  Map.of(slots, slot => (slot.piece.number, slot.range))
+}
+
+test "any piece can be broken, and that changes no missing length and no other piece's range" (
+  start: Start,
+  distance: Int,
+) {
+  set_time_limit(120s)
+  work = start.work()
+  for piece in work.tray.pieces() {
+    var app = App { work }
+    typed = 1 + distance.floor_mod(piece.shape.length - 1)
+    _ = press(edit app, "g{piece.number}\rs{typed}\r\r45\r", size: (20, 6))
+    expect app.selected()?.piece.shape.length == typed
+    for lane in 0..work.tray.lanes.size { expect app.work.tray.room(lane) == work.tray.room(lane) }
+
+    after = ranges(app.work)
+    for number, range in ranges(work) {
+      if number != piece.number { expect after[number] == range }
+    }
+  }
 }
