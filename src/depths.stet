@@ -5,7 +5,7 @@
 part proofs/depths
 
 import ./piece { Block, Piece, Side }
-import ./tray { Place, Tray, core_in }
+import ./tray { Place, Tray, breaking_keeps_core, core_in, is_broken }
 
 // A piece lies somewhere between these depths. They're as far apart as it is long if its position
 // is certain.
@@ -120,6 +120,36 @@ pub spec fn is_exact(range: Range?, tray: Tray, place: Place, index: Size) -> Bo
     }
   } else {
     every top: Int { not can_lie_at(tray, place, index, top) }
+  }
+}
+
+// A break leaves every other piece with the range that it had.
+pub proof fn break_keeps_ranges(
+  before: Tray,
+  after: Tray,
+  broken: Place,
+  broken_index: Size,
+  place: Place,
+  index: Size,
+  range: Range?,
+) {
+  require is_broken(before, after, broken, broken_index)
+  require before.has(place), index < before.lanes[place.lane][place.block].pieces.size
+  require (place, index) != (broken, broken_index)
+
+  spec shifted = if place == broken and index > broken_index { index + 1 } else { index }
+  claim after.lanes[place.lane][place.block].pieces[shifted]
+    == before.lanes[place.lane][place.block].pieces[index]
+  claim is_exact(range, after, place, shifted) == is_exact(range, before, place, index)
+
+  breaking_keeps_core(before, after, broken, broken_index, place.lane, place.block)
+  breaking_keeps_core(before, after, broken, broken_index, place.lane, place.block + 1)
+  spec was = before.lanes[place.lane][place.block].pieces
+  spec now = after.lanes[place.lane][place.block].pieces
+  prove length_of(now[..shifted]) == length_of(was[..index])
+  prove length_of(now[shifted..]) == length_of(was[index..])
+  prove every top: Int {
+    can_lie_at(after, place, shifted, top) == can_lie_at(before, place, index, top)
   }
 }
 

@@ -194,6 +194,9 @@ fn Tray.check_room(self, lane: Size, added: Int) {
 
 // The lowest number that isn't in use.
 fn Tray.free_number(self) -> Number {
+  claim number_count(@lanes, result) == 0
+  claim every lower in 1..result { number_count(@lanes, lower) == 1 }
+
   used = Set.of(numbers_in(@lanes))
   var number: Number = 1
   while used.has(number) { number += 1 }
@@ -401,6 +404,21 @@ pub fn Tray.correct(edit self, place: Place, index: Size, take shape: Shape) {
   @lanes[place.lane][place.block].pieces[index].shape = shape
 }
 
+// Whether one piece has become two that total its length, in its place in its block, and no other
+// piece or marker has changed.
+pub spec fn is_broken(before: Tray, after: Tray, place: Place, index: Size) -> Bool {
+  if not (before.has(place) and after.has(place)) { return false }
+
+  (was, now) =
+    (before.lanes[place.lane][place.block].pieces, after.lanes[place.lane][place.block].pieces)
+  index < was.size
+    and now.size == was.size + 1
+    and now == was[..index] + [now[index], now[index + 1]] + was[index + 1..]
+    and now[index].shape.length + now[index + 1].shape.length == was[index].shape.length
+    and without(after.lanes, place) == without(before.lanes, place)
+    and after.markers == before.markers
+}
+
 // Breaks one of a block's pieces this far from its end A, and returns the number to write on the
 // part with end B. Both parts stay in the block, so their fit is confirmed.
 pub fn Tray.break_piece(
@@ -413,6 +431,37 @@ pub fn Tray.break_piece(
   require @has(place), index < @lanes[place.lane][place.block].pieces.size
   require distance < @lanes[place.lane][place.block].pieces[index].shape.length
 
+  // It's never refused, and no lane gains or loses any core.
+  claim succeeds and is_broken(old self, self, place, index)
+  claim every lane in 0..@lanes.size { core_in(@lanes[lane]) == core_in((old @lanes)[lane]) }
+
+  // The parts face as the piece did, with its old ends outermost.
+  spec whole = (old @lanes)[place.lane][place.block].pieces[index]
+  claim {
+    now = @lanes[place.lane][place.block].pieces
+    (with_a, with_b) = if whole.is_flipped {
+      (now[index + 1], now[index])
+    } else {
+      (now[index], now[index + 1])
+    }
+
+    with_a == Piece { ..whole, shape: Shape { length: distance, a: whole.shape.a, b: face } }
+      and (with_b.number, with_b.is_flipped) == (result, whole.is_flipped)
+      and (with_b.shape.a, with_b.shape.b) == (face, whole.shape.b)
+  }
+
+  // It's the lowest number that wasn't in use.
+  claim number_count(old @lanes, result) == 0
+  claim every lower in 1..result { number_count(old @lanes, lower) == 1 }
+
+  // The ends that were there have just the rulings that they had, and the break has none.
+  claim every one: EndName, other: EndName {
+    @rulings.has(Pair.of(one, other))
+      == (former_name(one, whole.number, result) is some(first)
+        and former_name(other, whole.number, result) is some(second)
+        and (old @rulings).has(Pair.of(first, second)))
+  }
+
   number = @free_number()
   pieces = copy @block(place).pieces
   parts = pieces[index].parts(distance, face, number)
@@ -421,7 +470,22 @@ pub fn Tray.break_piece(
   // The old end B is on the new piece now, and its rulings go with it.
   end_b = EndName { number: pieces[index].number, letter: :b }
   @rulings = Set.of(@rulings.map(pair => pair.renamed(end_b, EndName { number, letter: :b })))
+  prove every pair in old @rulings {
+    can_rule_out(@lanes, after_break(pair, whole.number, number))
+  } by {
+    breaking_keeps_rulings(old @lanes, @lanes, place, index, number, pair)
+  }
+
   number
+}
+
+// What an end was called before a piece broke. It's none for the two faces of the break.
+spec fn former_name(name: EndName, broken: Number, added: Number) -> EndName? {
+  match name.letter {
+    :a => if name.number == added { none } else { name }
+    :b if name.number == added => EndName { number: broken, letter: :b }
+    :b => if name.number == broken { none } else { name }
+  }
 }
 
 // Removes a piece that was entered by mistake. Its fits have to be released first. Its rulings go

@@ -105,3 +105,99 @@ pub proof fn fit_is_not_ruled_out(tray: Tray, place: Place, pair: Pair) {
 
   counts_without(tray.lanes, place, pair)
 }
+
+// What a pair is called once one piece's end B is on another.
+spec fn after_break(pair: Pair, broken: Number, added: Number) -> Pair {
+  pair.renamed(EndName { number: broken, letter: :b }, EndName { number: added, letter: :b })
+}
+
+// Whether a block's piece has been replaced by two that face as it did, with end B on `added`.
+spec fn has_parts(was: Block, now: Block, index: Size, added: Number) -> Bool {
+  if index >= was.pieces.size or now.pieces.size != was.pieces.size + 1 { return false }
+
+  (whole, upper, lower) = (was.pieces[index], now.pieces[index], now.pieces[index + 1])
+  now.pieces == was.pieces[..index] + [upper, lower] + was.pieces[index + 1..]
+    and upper.is_flipped == whole.is_flipped
+    and lower.is_flipped == whole.is_flipped
+    and upper.number == (if whole.is_flipped { added } else { whole.number })
+    and lower.number == (if whole.is_flipped { whole.number } else { added })
+}
+
+// The only new fit is the break itself, whose faces no ruling names.
+proof fn parts_add_no_fit(was: Block, now: Block, index: Size, added: Number, pair: Pair) {
+  require has_parts(was, now, index, added), every piece in was.pieces { piece.number != added }
+  require pair.first.number < pair.second.number, not pair.names(added), not was.has_fit(pair)
+
+  spec renamed = after_break(pair, was.pieces[index].number, added)
+  claim not now.has_fit(renamed)
+
+  prove every i in 1..index + 1 {
+    Pair.between(was.pieces[i - 1], was.pieces[i]) != pair
+      and Pair.between(now.pieces[i - 1], now.pieces[i]) != renamed
+  }
+
+  prove Pair.between(now.pieces[index], now.pieces[index + 1]) != renamed
+  prove every i in index + 2..now.pieces.size {
+    Pair.between(was.pieces[i - 2], was.pieces[i - 1]) != pair
+      and Pair.between(now.pieces[i - 1], now.pieces[i]) != renamed
+  }
+}
+
+proof fn breaking_keeps_rulings(
+  before: [List<Block>],
+  after: [List<Block>],
+  place: Place,
+  index: Size,
+  added: Number,
+  pair: Pair,
+) {
+  require place.lane < before.size, place.block < before[place.lane].size
+  require place.lane < after.size, place.block < after[place.lane].size
+
+  spec was = before[place.lane][place.block]
+  spec now = after[place.lane][place.block]
+
+  require has_parts(was, now, index, added), without(after, place) == without(before, place)
+  require number_count(before, added) == 0, can_rule_out(before, pair)
+
+  spec renamed = after_break(pair, was.pieces[index].number, added)
+  claim can_rule_out(after, renamed)
+
+  counts_without(before, place, pair)
+  counts_without(after, place, renamed)
+  prove every number: Number {
+    now.pieces.count(piece => piece.number == number)
+      == was.pieces.count(piece => piece.number == number) + Int(number == added)
+  }
+
+  parts_add_no_fit(was, now, index, added, pair)
+  if renamed != pair { no_fit_without_piece(without(before, place), renamed, added) }
+}
+
+// A break changes no block's length, so it changes nothing that's added up from them.
+pub proof fn breaking_keeps_core(
+  before: Tray,
+  after: Tray,
+  broken: Place,
+  index: Size,
+  lane: Size,
+  at: Size,
+) {
+  require is_broken(before, after, broken, index),
+    lane < before.lanes.size,
+    at <= before.lanes[lane].size
+
+  claim after.lanes.size == before.lanes.size and after.lanes[lane].size == before.lanes[lane].size
+  claim core_in(after.lanes[lane][..at]) == core_in(before.lanes[lane][..at])
+  claim core_in(after.lanes[lane][at..]) == core_in(before.lanes[lane][at..])
+
+  spec was = before.lanes[broken.lane][broken.block]
+  spec now = after.lanes[broken.lane][broken.block]
+  prove now.pieces.sum(piece => piece.shape.length) == was.pieces.sum(piece => piece.shape.length)
+  prove after.lanes[lane]
+    == if lane == broken.lane {
+      before.lanes[lane].with_item_at(broken.block, now)
+    } else {
+      before.lanes[lane]
+    }
+}
