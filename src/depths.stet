@@ -146,11 +146,7 @@ pub proof fn break_keeps_ranges(
   breaking_keeps_core(before, after, broken, broken_index, place.lane, place.block + 1)
   spec was = before.lanes[place.lane][place.block].pieces
   spec now = after.lanes[place.lane][place.block].pieces
-  prove length_of(now[..shifted]) == length_of(was[..index])
   prove length_of(now[shifted..]) == length_of(was[index..])
-  prove every top: Int {
-    can_lie_at(after, place, shifted, top) == can_lie_at(before, place, index, top)
-  }
 }
 
 pub spec fn piece_count(blocks: [Block]) -> Int {

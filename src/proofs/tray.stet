@@ -130,17 +130,6 @@ proof fn parts_add_no_fit(was: Block, now: Block, index: Size, added: Number, pa
 
   spec renamed = after_break(pair, was.pieces[index].number, added)
   claim not now.has_fit(renamed)
-
-  prove every i in 1..index + 1 {
-    Pair.between(was.pieces[i - 1], was.pieces[i]) != pair
-      and Pair.between(now.pieces[i - 1], now.pieces[i]) != renamed
-  }
-
-  prove Pair.between(now.pieces[index], now.pieces[index + 1]) != renamed
-  prove every i in index + 2..now.pieces.size {
-    Pair.between(was.pieces[i - 2], was.pieces[i - 1]) != pair
-      and Pair.between(now.pieces[i - 1], now.pieces[i]) != renamed
-  }
 }
 
 proof fn breaking_keeps_rulings(
