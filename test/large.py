@@ -57,6 +57,9 @@ def saved_loose_count():
 try:
     wait_until(lambda: b"Run 1" in screen)
 
+    # Break a piece in the middle of the loose block.
+    os.write(keyboard, b"g3500\rs139\r\r45\r")
+
     # Confirm the fit of pieces 2991 and 2992, flip them, raise the first marker by 1 mm, and set
     # piece 1 loose.
     os.write(keyboard, b"g2991\rcfg1\rE\r99549.998\r0")
@@ -68,10 +71,15 @@ finally:
 
 report = subprocess.run([PROGRAM, "--csv", "tray.json"], check=True, capture_output=True, text=True)
 rows = list(csv.reader(report.stdout.splitlines()))[1:]
-assert len(rows) == 10 * RUNS + LOOSE + RUNS
+assert len(rows) == 10 * RUNS + LOOSE + 1 + RUNS
 assert [row[:6] for row in rows if row[0] == str(RUNS)][:2] == [
     ["300", "2992", "140", "99998.499", "99998.739", "B"],
     ["300", "2991", "140", "99998.639", "99998.879", "B"],
 ]
 assert ["1", "missing", "241"] in [row[:3] for row in rows]
 assert rows[-1][:5] == ["loose", "1", "140", "99549.998", "99999.999"]
+assert [row[:5] for row in rows if row[1] in ("3500", "4001", "3501")] == [
+    ["loose", "3500", "139", "99619.858", "99929.998"],
+    ["loose", "4001", "1", "99619.997", "99929.999"],
+    ["loose", "3501", "140", "99619.998", "99930.139"],
+]
