@@ -64,6 +64,15 @@ details say so. Otherwise the log can't say, as also for a block with no range.
 | up to 15° | ~ fair | ? weak, or ✗ poor if the rocks differ | ✗ poor |
 | more | ✗ poor | ✗ poor | ✗ poor |
 
+## When a piece breaks
+`s` asks how far from end A the selected piece has broken, and for the rock and the angle at the
+break. A blank rock means the same as end A's. The part with end A keeps the number, and the break
+becomes its end B. The other part gets the lowest free number, which the notice tells her to write on
+it. Its end A is the break, and its end B is the old one, with any fit or rulings that it had.
+
+The two parts lie where the piece lay, facing as it did, and their fit is confirmed. It's one step to
+undo. A piece of 1 mm is too short to break.
+
 ## Finding a mate
 `t` and `b` try both outer ends of every other piece or confirmed block, as if it had been *brought*:
 taken from where it lies, flipped if need be, and put directly against the selected end. It's left
@@ -121,6 +130,9 @@ Of every tray, including one that's read from a file:
 - Pieces with confirmed fits move whole and flip whole, and the same ends touch after a flip.
 - Moving, flipping, confirming, releasing and changing markers never lose, copy or resize a piece.
   Adding, correcting or removing one leaves the others alone.
+- A break puts two confirmed parts in the piece's place, facing as it did, with the ends and numbers
+  that are given above. They total exactly its length, so no run's missing length changes. Every other
+  piece keeps its measurements, its place and its range. It's never refused for lack of room.
 - Correcting a marker changes that marker and nothing else, so no piece moves. It's refused exactly
   when there's no such marker, the depth is the same, it would reach or pass another, or a run would
   be overfilled. The run and the excess that it then gives are right, and nothing changes.
@@ -144,7 +156,8 @@ Of every tray, including one that's read from a file:
   nothing changes.
 - A join is ruled out exactly when its own two ends are, whichever is above, and then it's poor.
   Ruling a pair out or taking that back changes no other. Confirming a fit takes back just its own
-  ruling, removing a piece takes away just that piece's, and no other change to the tray touches one.
+  ruling, and removing a piece takes away just that piece's. After a break, each of the old ends has
+  just the rulings that it had, and the two new ones have none. No other change to the tray touches one.
 - No ruling names a piece that isn't there, one piece twice, or a confirmed fit.
 - The check that's made of a file's tray, rulings and log accepts exactly those that keep their
   rules.
@@ -165,7 +178,8 @@ it returns, and not that the program never panics.
 - That end A is the upper one until a piece is flipped, which pieces are taken as neighbors, and the
   whole table of grades below good.
 - What the notices and the forms say, and when the details say that a block conflicts with the log.
-- Reading what's typed, and that a correction changes only the field that was retyped.
+- Reading what's typed, including a break's limits and its blank rock, and that a correction changes
+  only the field that was retyped.
 - That the screen, the file and the CSV show the proved lengths, ranges and grades, and that the log
   is drawn at the right depths. The grades in the lanes and the CSV are compared with a model that
   tries every millimeter, src/joins.tests. Nothing checks the colors.
