@@ -118,56 +118,68 @@ with the tray, and lasts until she takes it back, confirms that join or removes 
   legend is one line, which holds about six.
 
 ## What's proved
-Of every tray, including one that's read from a file:
-- The pieces between two markers never total more than the distance between them. A piece's move or
-  correction is refused exactly when it would break that, and then nothing changes.
+These hold for every tray, including one that's read from a file. The proofs cover the tray, the log
+and what's worked out from them. They don't cover the keys, the screen or saving, and they don't rule
+out a panic. A *block* is a set of pieces that are confirmed as fitting, or one piece by itself.
+
+**Lengths and depths**
+- The pieces between two markers never total more than the distance between them. Moving, bringing or
+  correcting a piece is refused exactly when it would overfill a run, and then nothing changes.
+- A run's missing length is exactly that distance less its pieces. The total for all the runs is
+  exact too.
+- In a run, each piece's range is longer than the piece by exactly the missing length. If the run has
+  the right pieces in the right order, each one's true depth is inside its range, wherever the
+  missing core was.
+- A loose piece's range has just the depths at which it, and any pieces confirmed with it, lie
+  between the first marker and the last.
+
+**Changes**
 - No two pieces have the same number, and a new piece gets the lowest one that's free.
-- A run's missing length is exactly that distance less its pieces, and each of its pieces has a
-  range that's longer than the piece by exactly that much. The total for all the runs is exact too.
-- If a run has the right pieces in the right order, each one's true depth is inside its range,
-  wherever the missing core was. A loose piece's range has just the depths at which it, and any that
-  are confirmed with it, lie between the first marker and the last.
 - Pieces with confirmed fits move whole and flip whole, and the same ends touch after a flip.
 - Moving, flipping, confirming, releasing and changing markers never lose, copy or resize a piece.
-  Adding, correcting or removing one leaves the others alone.
-- A break puts two confirmed parts in the piece's place, facing as it did, with the ends and numbers
-  that are given above. They total exactly its length, so no run's missing length changes. Every other
-  piece keeps its measurements, its place and its range. It's never refused for lack of room.
-- Correcting a marker changes that marker and nothing else, so no piece moves. It's refused exactly
-  when there's no such marker, the depth is the same, it would reach or pass another, or a run would
-  be overfilled. The run and the excess that it then gives are right, and nothing changes.
+  Adding, correcting or removing a piece leaves the others alone.
+- A break puts two confirmed parts in the piece's place, facing as it did. The part with end A keeps
+  the number, the other has the old end B, and both get the same rock and angle at the break.
+- The two parts total exactly the old length, so a break is never refused for lack of room. It changes
+  no run's missing length, and no other piece's measurements, order or range. It may change grades.
+- Correcting a marker changes nothing else, so no piece moves. It's refused exactly when there's no
+  such marker, the depth is the same, it would reach or pass another marker, or it would overfill a
+  run. Then nothing changes, and if it says which run and by how much, that's right.
 - A log entry replaces what the log says at its own depths, and at no others.
+- A file's markers, pieces, rulings and log are checked once they're read, and are accepted exactly
+  when they keep the rules.
+
+**Grades**
 - An unconfirmed join is good exactly when it isn't ruled out, its angles are within 5°, and the log
-  has its two rocks meeting within 10 mm of a depth where the two pieces could touch. It conflicts
-  with the log exactly when there's such a depth, and it conflicts at every one.
-- A piece's own two ends are compared with the log in the same way, at just the depths where it
-  could lie.
-- A confirmed join is good exactly when its angles are within 5°, and it agrees at a position that's
-  kept for its block. It conflicts exactly when the block has a range, and no position is kept.
-- So if a confirmed join is good, its block could lie somewhere with no end of any of its pieces in
-  conflict. And if it could lie where the log has no other rock at any of those ends, none of its
-  joins conflicts.
-- The list of mates has one row for each outer end of each other block, unless bringing it would
-  overfill the run or the angles and the log would make the join poor, and it has no other rows. They're
-  in the order that's given above. A row's end, grade, length and `!` are those that she'd find once it
-  had been brought.
-- Bringing a mate moves its block whole, against the end that was asked for, and leaves every other
-  block in its order and its direction. It's refused exactly when it would overfill the run, and then
-  nothing changes.
-- A join is ruled out exactly when its own two ends are, whichever is above, and then it's poor.
-  Ruling a pair out or taking that back changes no other. Confirming a fit takes back just its own
-  ruling, and removing a piece takes away just that piece's. After a break, each of the old ends has
-  just the rulings that it had, and the two new ones have none. No other change to the tray touches one.
+  has its two rocks meeting within 10 mm of a depth where the pieces could touch. It conflicts with
+  the log exactly when they could touch somewhere, but it conflicts at every such depth.
+- A piece agrees with the log exactly when it could lie where both its ends agree. It conflicts
+  exactly when it has a range, but wherever it lies in that range, one of its ends conflicts.
+- A confirmed join is good exactly when its angles are within 5°, and it agrees with the log at a
+  position where none of its block's joins or outer ends conflicts. It conflicts exactly when the
+  block has a range, but no such position.
+- A block's joins never conflict if it could lie where the log has no other rock at any of its
+  pieces' ends.
+- A join is poor if it's ruled out, if it conflicts with the log, or if its angles are more than 15°
+  apart. Whether the remaining joins are fair, weak or poor is only tested. The list of mates relies
+  on that too, to order its rows and to leave out the poor ones.
+
+Each piece, each unconfirmed join and each confirmed block is compared with the log by itself, and
+only at ends and joins. So good joins don't prove that a whole run matches the log. For a loose
+piece, "could lie" and "could touch" include runs that are already full.
+
+**Mates and rulings**
+- The list has one row for each outer end of each other block, and no other rows. It leaves an end out
+  exactly when bringing it would overfill the run, or the angles and the log would make the join poor.
+- The rows are in the order that "Finding a mate" gives. Each shows the end, grade, length and `!`
+  that she'd find after bringing it. Confirming the fit, as `c` does, may change the grade, even from
+  good to poor.
+- Bringing a mate moves its block whole, against the end that was asked for. Every other block keeps
+  its order and its direction.
+- A join is ruled out exactly when she has ruled out its own two ends, whichever is above.
+- Ruling out two ends rules out no others. The ruling lasts until she takes it back, confirms that fit
+  or removes either piece. After a break, the old ends keep theirs, and the new ends have none.
 - No ruling names a piece that isn't there, one piece twice, or a confirmed fit.
-- The check that's made of a file's tray, rulings and log accepts exactly those that keep their
-  rules.
-
-Each piece, each unconfirmed join and each confirmed block is compared with the log by itself. So
-good joins don't prove that a whole run matches the log. For a loose piece, "could lie" and "could
-touch" include runs that are already full.
-
-The proofs stop at the tray, the log and what's worked out from them. They say what a call gives if
-it returns, and not that the program never panics.
 
 ## What's only tested
 - That each key asks for the right change, and that undo and redo step through those changes.
@@ -176,7 +188,7 @@ it returns, and not that the program never panics.
 - That the list is for the selected end, that the screen shows its rows and the room that's left,
   and that Enter, `c` and `x` act on the highlighted one. test/mates.py times it.
 - That end A is the upper one until a piece is flipped, which pieces are taken as neighbors, and the
-  whole table of grades below good.
+  table of grades, apart from what's proved above.
 - What the notices and the forms say, and when the details say that a block conflicts with the log.
 - Reading what's typed, including a break's limits and its blank rock, and that a correction changes
   only the field that was retyped.
