@@ -40,3 +40,49 @@ ticket accepted the first two and the last. Every angle is 40° unless it's give
    fits are poor. The form shows neither end's rock. Should it ask when the two differ?
 6. **A loose piece can agree where there's no room for it.** Markers at 0, 1 and 2 m, with coal in
    run 1, which is full, and shale in run 2. A loose piece of coal agrees with the log.
+
+## 2027-01-09, at 0c9e6f8
+**One bug found.** This review looked where the one above didn't. Its six cases are still open.
+
+### The bug
+**Alt and a key in a form throws the entry away, and changes the saved tray.** Many terminals send
+Alt-Backspace, which deletes a word, as `\x1b\x7f`, and Option-→ and Option-← as `\x1bf` and `\x1bb`.
+I sent those bytes, each pair in one write. Each case starts from the tray in TICKET.md's cases.
+
+| Input | What the program did |
+|-|-|
+| `a`, 250, Enter, "red shale", Alt-f | The form closed, and piece 1 was flipped, with no notice. After `q`, the CSV has it with end B up, and its good join with piece 2 is poor. |
+| `a`, 250, Enter, "coal", Alt-Backspace, "coal" | The form closed, the "c" confirmed piece 1's fit with piece 2, and the "a" opened a new form and cleared the notice of that. The CSV has the fit as confirmed. |
+| `g`, 2, Enter, `e`, Enter, Alt-b, Enter | The form closed, and loose piece 3 was brought into run 1, which then had 100 mm missing and not 300. |
+
+The right answer is that the form stays open with what she typed, and the tray is as it was, whether
+the key edits the field or does nothing. She pressed neither Esc nor a command's key, and neither
+README.md nor the help gives Alt a meaning. `u` mends the tray, but only if she notices before she quits.
+
+### What I tried
+All of it was in the built program, on a terminal or with `--csv`. Nothing else went wrong.
+- 3,000 trays cut from a known core, with pieces lost, angles up to 2° off and the log rounded to the
+  centimeter. Every true depth was in its range, every piece agreed, and every true join was good.
+- 400 random sessions of 120 steps, with a restart halfway, against a model of my own. They added,
+  corrected and removed markers, logged and erased, added and edited pieces, carried held ones, and
+  undid and redid. Every saved tray matched. 200 sessions of 1,000 random keys gave no panic.
+- Forms that were left half filled, Tab, function keys, a paste outside a form, keys under the help,
+  paging a long list of mates, narrow screens and NO_COLOR.
+- 138,000 rock names, none of which is respelled again when it's read a second time.
+- A file with a byte-order mark, a 255-byte name or a size limit, a folder that's made or renamed in
+  use, pipes, the CSV piped back in, and SIGTERM, SIGINT and SIGQUIT just after a change.
+- A long session: 3,000 flips and as many undos, with 1,000 pieces, took 20 s and about 500 MB.
+
+I didn't try a file that the user may not write, since I ran as root.
+
+### For the owner to decide
+7. **A ruling across a marker can't be taken back where it lies.** Markers at 0, 0.2 and 0.4 m, each
+   run full with one piece, and 1B ruled out against 2A. The join shows "ruled out by you", but `b`
+   lists no mates, and `c` says that no piece follows. NOTES.md allows this, but nothing tells her to
+   set the piece loose, and open its list there.
+8. **Spaces inside a name make another rock.** With "red shale" in the log, a piece of "red  shale",
+   with two spaces, conflicts, and is left out of the mates of "red shale". A no-break space is kept too.
+9. **Long rock names hide the other end's angle and the log's verdict on a join.** At 80 columns,
+   with two pieces of "fine-grained sandstone" at 40° and 43°, the details end in "sandstone 4…".
+10. **A correction that changes nothing ends redo.** `f`, `u`, `e`, Enter five times, and `r` says
+    that there's nothing to redo. Enter on a mate that's already in place keeps it.
