@@ -240,3 +240,56 @@ test "--csv fails if it can't print" {
   Stdout.lost = true
   expect main() == 1 and Log.lines.any(line => line.contains("can't print the report"))
 }
+
+// Opens a tray, makes each write to the keyboard a second after the one before, and ends with
+// Ctrl-C. Returns the screen after each write.
+fn screens_after(work: Restoration, writes: [Text]) -> List<Text> {
+  Fs.files["tray.json"] = tray_file.encode(work).into_bytes()
+  for at, keys in writes { Stdin.after(1s * (at + 1), keys) }
+  Stdin.after(1s * (writes.size + 1), "\x03")
+  (exit_code, screens) = tasks.all(
+    () => main(),
+    () => {
+      _ = tasks.sleep(500ms)
+      writes.map(_ => {
+        _ = tasks.sleep(1s)
+        screen()
+      })
+    },
+  )
+
+  expect exit_code == 130
+  screens
+}
+
+fn alt(key: Str) -> Text { "\x1b{key}" }
+
+test "Alt and a key leaves a form open, and Esc by itself closes it" {
+  run_as_written()
+  writes: List<Text> = ["a250\rred shale", alt("f"), alt("\x7f"), "coal", "\x1b", "u", "f"]
+  screens = screens_after(brittle(), writes)
+  expect screens[1].contains("Length       250") and screens[1].contains("End A rock   red shale")
+  expect screens[..4].all(shown => shown.contains("Add a piece"))
+  expect not screens[4].contains("Add a piece") and screens[5].contains("nothing to undo")
+  expect saved_layout() == "1' 2 | 3 4"
+}
+
+test "Alt-x does nothing in the list of mates" {
+  run_as_written()
+  screens = screens_after(brittle(), ["b", alt("x")])
+  expect screens[1].contains("Mates for") and screens[1] == screens[0]
+  expect storage.open("tray.json").0 == brittle()
+}
+
+test "Alt and a command's key does nothing" {
+  run_as_written()
+  screens = screens_after(brittle(), ["", alt(each("x", "f", "0", "q"))])
+  expect screens[1] == screens[0] and storage.open("tray.json").0 == brittle()
+}
+
+test "Alt-b in a correction brings no mate" {
+  run_as_written()
+  screens = screens_after(brittle(), ["g2\re\r", alt("b"), "\r"])
+  expect screens[2].contains("Correct piece 2") and screens[2].contains("300 mm missing")
+  expect storage.open("tray.json").0 == brittle()
+}
