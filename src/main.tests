@@ -5,7 +5,7 @@ import tasks
 import unix { FakeTerminal }
 import extra/tui
 import ./restoration { Restoration }
-import ./samples { brittle, layout, shape_of, worked_example }
+import ./samples { brittle, layout, shape_of, spill, worked_example }
 
 with Env = FakeEnv { vars: Map(), arguments: ["tray.json"] },
   Fs, Disk, FileInfo, FileControl = FakeDisk.new(),
@@ -25,11 +25,13 @@ fn printed_work() -> Restoration {
 }
 
 // What the terminal shows now.
-fn screen() -> Text {
+fn frame() -> tui.Frame {
   var pane = tui.Pane.new(80, 24, 0)
   _ = pane.push(Stdout.out)
-  pane.frame(0).text()
+  pane.frame(0)
 }
+
+fn screen() -> Text { frame().text() }
 
 test "the work is saved, and the next run carries on from it" {
   run_as_written()  // If the q were lost, the program would rightly keep running.
@@ -242,24 +244,28 @@ test "--csv fails if it can't print" {
 }
 
 // Opens a tray, makes each write to the keyboard a second after the one before, and ends with
-// Ctrl-C. Returns the screen after each write.
-fn screens_after(work: Restoration, writes: [Text]) -> List<Text> {
+// Ctrl-C. Returns what's shown after each write.
+fn frames_after(work: Restoration, writes: [Text]) -> List<tui.Frame> {
   Fs.files["tray.json"] = tray_file.encode(work).into_bytes()
   for at, keys in writes { Stdin.after(1s * (at + 1), keys) }
   Stdin.after(1s * (writes.size + 1), "\x03")
-  (exit_code, screens) = tasks.all(
+  (exit_code, frames) = tasks.all(
     () => main(),
     () => {
       _ = tasks.sleep(500ms)
       writes.map(_ => {
         _ = tasks.sleep(1s)
-        screen()
+        frame()
       })
     },
   )
 
   expect exit_code == 130
-  screens
+  frames
+}
+
+fn screens_after(work: Restoration, writes: [Text]) -> List<Text> {
+  frames_after(work, writes).map(shown => shown.text())
 }
 
 fn alt(key: Str) -> Text { "\x1b{key}" }
@@ -292,4 +298,48 @@ test "Alt-b in a correction brings no mate" {
   screens = screens_after(brittle(), ["g2\re\r", alt("b"), "\r"])
   expect screens[2].contains("Correct piece 2") and screens[2].contains("300 mm missing")
   expect storage.open("tray.json").0 == brittle()
+}
+
+// Every key with Alt, in both of the ways that terminals send it. Some of them have no name in
+// extra/tui, such as the middle of the keypad.
+fn alt_keys() -> List<Text> {
+  var keys = List.filled_by(128, code => alt("{Char(u8(code))}")) + [alt("é"), alt("石")]
+  for letter in "ABCDEFHPZa".chars {
+    keys.extend([alt("\x1b[{letter}"), alt("\x1bO{letter}"), "\x1b[1;3{letter}"])
+  }
+
+  for number in 1..=6 { keys.extend([alt("\x1b[{number}~"), "\x1b[{number};3~"]) }
+
+  // A key that's held down may arrive twice at once.
+  keys + [alt("f").repeat(2), alt("\x1b").repeat(2)]
+}
+
+test "no key with Alt closes a form or changes the tray" {
+  run_as_written()
+  set_time_limit(120s)
+
+  // Each form is filled in, so that one more Enter would submit it.
+  (filled, title) = each(
+    ("a250\rred shale\r40\r\r40", "Add a piece"),
+    ("e\x15299\r\r\r\r", "Correct piece 1"),
+    ("s100\rshale\r40", "Break piece 1"),
+    ("g3", "Go to a piece"),
+    ("m12", "Add a depth marker"),
+    ("E\r9", "Correct a marker"),
+    ("M", "Remove a marker"),
+    ("l\r12\rcoal", "Enter the original log"),
+  )
+  expect screens_after(brittle(), [filled, each(alt_keys())])[1].contains(title)
+  expect storage.open("tray.json").0 == brittle()
+}
+
+test "outside a form, no key with Alt does anything" {
+  run_as_written()
+  set_time_limit(120s)
+
+  // There's something to undo and to redo, and the list's highlight could move either way.
+  start: Text = "fffu{each("", " ", "?", "b\x1b[B")}"
+  frames = frames_after(spill(), [start, each(alt_keys())])
+  expect frames[1].runs() == frames[0].runs()
+  expect storage.open("tray.json").0 == spill()
 }
