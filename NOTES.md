@@ -21,6 +21,7 @@ None.
 13. A broken piece's two parts total exactly its old length, so no run's missing length changes, and
     no other piece's range does.
 14. A break is never refused for lack of room.
+15. No key that I press with Alt closes a form or changes the tray.
 
 ## Other rules
 - No core lies above the first marker or below the last, so the tray's two ends are markers too.

@@ -45,6 +45,9 @@ In the example, press `↓` `↓` to reach the loose pieces, and `1` to send the
 | `t`, `b` | List the likely mates of its top or its bottom, or of its block's if it has confirmed fits. |
 | `u`, `r`, `?`, `q` | Undo, redo, help, quit. |
 
+A key that's pressed with Alt is neither Esc nor a command. In a form, Alt-b and Alt-f move by a word,
+and Alt-Backspace and Alt-d delete one. Anywhere else it does nothing.
+
 A join is graded by how far apart its two angles are, and by whether the log has those two rocks
 meeting at any depth where the join could be. A `!` marks a piece whose own ends conflict with the log.
 
@@ -104,6 +107,10 @@ wherever they meet, on the screen and in the CSV, whatever the table above gives
 with the tray, and lasts until she takes it back, confirms that join or removes either piece.
 
 ## Limits
+- A terminal sends Alt and a key as Esc and that key, so the two are taken as Alt if they arrive
+  together, or within 50 ms. A key that follows Esc that quickly, as over a slow link or while the
+  program is busy, is lost along with the Esc. If a link holds the two further apart, they count as
+  Esc and a command. Alt-Esc has to arrive in one piece.
 - A marker that's added inside a run splits its pieces by a guess: as many as fit stay above it. A
   piece may end up in the wrong run, with a range that misses its true depth. The form says so, and
   names the last piece above the marker and the first below, so that she can check them. To change a
@@ -185,6 +192,7 @@ piece, "could lie" and "could touch" include runs that are already full.
 - That each key asks for the right change, and that undo and redo step through those changes.
   Generated keys on generated trays are compared with a plain model, src/model.tests. That also
   covers which run a piece ends up in when a marker is added or removed, and in what order.
+- That no key with Alt closes a form or changes the tray, and that outside a form it does nothing.
 - That the list is for the selected end, that the screen shows its rows and the room that's left,
   and that Enter, `c` and `x` act on the highlighted one. test/mates.py times it.
 - That end A is the upper one until a piece is flipped, which pieces are taken as neighbors, and the

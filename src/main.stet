@@ -8,6 +8,7 @@ import screen_io { ScreenIo }
 import terminal
 import extra/term_ui as ui
 import ./app { App }
+import ./keyboard { AltFilter }
 import ./report
 import ./storage { Storage }
 import ./tray_file
@@ -25,8 +26,7 @@ Options is cli.Cli { file as "FILE" }
 const time_to_stop = 5s
 const save_interval = 250ms
 
-// No key uses Alt, so a key that's typed right after Esc counts as itself.
-const screen_options = ui.Options { uses_alt: false, uses_mouse: false }
+const screen_options = ui.Options { uses_mouse: false }
 
 type State { app: App, storage: Storage }
 
@@ -38,13 +38,19 @@ fn autosave(path: Path, edit state: State) {
   }
 }
 
-// Takes over the terminal, runs the view until it ends, and then puts the terminal back.
-fn run_on_screen(path: Path, edit state: State) -> ui.Ending {
-  (ending, received) = terminal.full_screen(time_to_stop, screen => with ScreenIo = screen.io() {
+fn run_view(path: Path, edit state: State) -> ui.Ending {
+  with ScreenIo = AltFilter {} {
     ui.run(edit state, screen_options, (edit draft, edit provider) => with ui.View = edit provider {
       view.show(edit draft.app)
       autosave(path, edit draft)
     })
+  }
+}
+
+// Takes over the terminal, runs the view until it ends, and then puts the terminal back.
+fn run_on_screen(path: Path, edit state: State) -> ui.Ending {
+  (ending, received) = terminal.full_screen(time_to_stop, screen => with ScreenIo = screen.io() {
+    run_view(path, edit state)
   })
 
   // If a signal stopped the program, it exits by that signal once main has returned.

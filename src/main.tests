@@ -35,11 +35,13 @@ fn screen() -> Text { frame().text() }
 
 test "the work is saved, and the next run carries on from it" {
   run_as_written()  // If the q were lost, the program would rightly keep running.
-  Stdin.after(1s, "{add_piece}q")
+  Stdin.after(1s, add_piece)
+  Stdin.after(1100ms, "q")
   expect main() == 0 and Terminal.mode is :normal
   expect saved_layout() == "1"
 
-  Stdin.after(1s, "{add_piece}q")
+  Stdin.after(1s, add_piece)
+  Stdin.after(1100ms, "q")
   expect main() == 0 and saved_layout() == "1 2"
 }
 
@@ -57,7 +59,8 @@ test "a piece that was broken is still broken in the next run" {
 
 test "Ctrl-C saves, but isn't a success" {
   run_as_written()
-  Stdin.after(1s, "{add_piece}\x03")
+  Stdin.after(1s, add_piece)
+  Stdin.after(1100ms, "\x03")
   expect main() == 130 and saved_layout() == "1"
 }
 
@@ -278,6 +281,12 @@ test "Alt and a key leaves a form open, and Esc by itself closes it" {
   expect screens[..4].all(shown => shown.contains("Add a piece"))
   expect not screens[4].contains("Add a piece") and screens[5].contains("nothing to undo")
   expect saved_layout() == "1' 2 | 3 4"
+}
+
+test "Alt edits a field by words" {
+  run_as_written()
+  keys = "a250\rred dark shale{alt("b")}{alt("\x7f")}{alt("b")}{alt("d")}grey{alt("f")}s"
+  expect screens_after(brittle(), [keys])[0].contains("End A rock   grey shales ")
 }
 
 test "Alt-x does nothing in the list of mates" {

@@ -4,7 +4,11 @@ import extra/tui { Frame }
 import ./app { App }
 import ./view
 
-pub const escape = "\x1b"
+// This isn't a key. The keys on either side of it arrive separately.
+const pause = "⏸"
+
+// Esc by itself. With no pause, it and the next key would be Alt and that key.
+pub const escape = "\x1b⏸"
 pub const up = "\x1b[A"
 pub const down = "\x1b[B"
 pub const right = "\x1b[C"
@@ -13,7 +17,7 @@ pub const left = "\x1b[D"
 // Types the keys, and returns the screen.
 pub fn render(edit app: App, keys: Str, size: (Int, Int) = (80, 24)) -> Frame {
   var session = ui.Session.new(size)
-  session.send_keys(keys, uses_alt: false)
+  for together in keys.split_text(pause) { session.send_keys(together) }
   session.render((edit provider) => with ui.View = edit provider { view.show(edit app) })
 }
 

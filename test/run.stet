@@ -7,9 +7,10 @@ import settings
 import tasks
 import extra/tui
 
-// Plays the program's output on `screen`, which is a terminal emulator, until that shows `text`.
+// Plays the program's output on `screen`, which is a terminal emulator, until that shows `text` and
+// no form.
 fn wait_for(terminal: net.Conn, edit screen: tui.Pane, text: Str) {
-  while not screen.frame(0).text().contains(text) {
+  while not screen.frame(0).text().contains(text) or screen.frame(0).text().contains("Esc closes") {
     output = tasks.limit_waits(10s, () => terminal.next()) catch _ { none }
     _ = screen.push(output else panic("it didn't show {text}, but {screen.frame(0).text()}"))
   }
