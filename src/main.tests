@@ -5,7 +5,7 @@ import tasks
 import unix { FakeTerminal }
 import extra/tui
 import ./restoration { Restoration }
-import ./samples { brittle, layout, shape_of, spill, worked_example }
+import ./samples { brittle, cut, layout, one_run, shape_of, spill, worked_example }
 
 with Env = FakeEnv { vars: Map(), arguments: ["tray.json"] },
   Fs, Disk, FileInfo, FileControl = FakeDisk.new(),
@@ -236,6 +236,35 @@ test "--csv needs no terminal, but does need the file" {
 
   Fs.files["tray.json"] = tray_file.encode(worked_example()).into_bytes()
   expect main() == 0 and Stdout.out.contains("\n1,2,300,10.200,10.600,A,")
+}
+
+test "a file's stray spaces and control characters don't reach the CSV" {
+  run_as_written()
+  var work = one_run(
+    11_000,
+    [("red shale", 10_500), ("red  shale", 11_000)],
+    [cut(500, "red\u{a0}shale", "red\tshale"), cut(500, "red shale", "red shale")],
+  )
+  _ = work.tray.add_piece(cut(100, "sh\x1b[31male", "red shale"))
+  contents = tray_file.encode(work)
+  Fs.files["tray.json"] = copy contents.bytes
+  Env.arguments = ["--csv", "tray.json"]
+  expect main() == 0 and Fs.files["tray.json"] == contents
+  expect Stdout.out.utf8_lossy().lines()[1..].join("\n") == """
+    1,1,500,10.000,10.500,A,red shale,40,red shale,40,agrees,,no
+    1,2,500,10.500,11.000,A,red shale,40,red shale,40,agrees,good,no
+    loose,3,100,10.000,11.000,A,sh [31male,40,red shale,40,conflicts,,no
+    """
+}
+
+test "a file with a name that's only a control character is refused, and left alone" {
+  run_as_written()
+  contents = tray_file.encode(one_run(11_000, [], [cut(500, "\x1b", "shale")]))
+  Fs.files["tray.json"] = copy contents.bytes
+  Env.arguments = each(["--csv", "tray.json"], ["tray.json"])
+  Stdin.after(1s, "q")
+  expect main() == 1 and Fs.files["tray.json"] == contents
+  expect Log.lines.any(line => line.contains("a rock's name is blank"))
 }
 
 test "--csv fails if it can't print" {

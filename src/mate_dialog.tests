@@ -1,7 +1,7 @@
 import ./piece { Shape }
 import ./restoration { Restoration }
-import ./samples { layout, shape_of, spill, spill_with_ruling, tray_with }
-import ./screens { down, escape, left, press, render, up }
+import ./samples { cut, layout, one_run, shape_of, spill, spill_with_ruling, tray_with }
+import ./screens { down, escape, left, paste, press, render, up }
 import ./tray_file
 
 // The list's rows, with one space between their columns.
@@ -205,4 +205,17 @@ test "a ruling outlasts a correction, but doesn't pass to a new piece with the s
   screen = press(edit app, "{escape}{down}xa190\rshale\r41\r\r70\r{escape}g1\rb")
   expect listed(screen)[0] == "✓ good 2A shale 41° 190 mm loose"
   expect listed(press(edit app, "{escape}uug1\rb")).last() == ruled_out
+}
+
+test "a piece whose rock has a stray space agrees with the log, and is listed as a mate" {
+  var app = App {
+    work: one_run(11_000, [("red shale", 11_000)], [cut(300, "red shale", "red shale")]),
+  }
+
+  name: Text = each("red  shale", "red\u{a0}shale", paste("red\tshale"))
+  screen = press(edit app, "a200\r{name}\r40\r\r40\r{escape}")
+  expect app.selected()?.piece.shape == cut(200, "red shale", "red shale")
+  expect screen.lines().has(":: red shale") and screen.contains(" Log      agrees ")
+  expect listed(press(edit app, "g1\rb"))
+    == ["✓ good 2A red shale 40° 200 mm loose", "✓ good 2B red shale 40° 200 mm loose"]
 }
