@@ -22,6 +22,8 @@ None.
     no other piece's range does.
 14. A break is never refused for lack of room.
 15. No key that I press with Alt closes a form or changes the tray.
+16. Names that differ only in how their words are spaced are one rock, and no name in the CSV has a
+    control character.
 
 ## Other rules
 - No core lies above the first marker or below the last, so the tray's two ends are markers too.
@@ -58,6 +60,8 @@ None.
 - A new log interval replaces whatever it overlaps, and one with no rock erases it.
 - Rock names are free text, and are kept in lower case, with ß as ss and ς as σ, even if they come
   from a file that was written by hand. A file with a blank one is refused.
+- White space and control characters in a name are what Unicode calls so. Its format characters, such
+  as a zero-width space or a mark of direction, are neither, and are kept.
 - There are seven patterns for rocks, and then they repeat.
 - A new piece gets the lowest number that isn't in use.
 - Distances are whole millimeters, and depths are from 0 to 99999.999 m.

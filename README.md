@@ -118,7 +118,9 @@ with the tray, and lasts until she takes it back, confirms that join or removes 
 - Work that can't be saved is only printed, as JSON, when the program ends. So it's lost if she closes
   the terminal and doesn't quit.
 - Rock names are respelled, since only the form that's compared is kept. "Weißstein" is saved as
-  "weissstein", and "ψαμμίτης" as "ψαμμίτησ".
+  "weissstein", and "ψαμμίτης" as "ψαμμίτησ". Each run of white space and control characters becomes
+  one space, or nothing at either end, so a name with nothing else is blank. That's so whether it's
+  typed, pasted or read from a file.
 - The list of mates compares each end with all of the log where it could lie. With 1,000 loose pieces
   and 100 intervals it opens in under 0.1 s, but with 3,000 of each it takes about 4 s.
 - There are seven patterns. The eighth rock has the first one's, and only color tells them apart. The
@@ -200,6 +202,8 @@ piece, "could lie" and "could touch" include runs that are already full.
 - What the notices and the forms say, and when the details say that a block conflicts with the log.
 - Reading what's typed, including a break's limits and its blank rock, and that a correction changes
   only the field that was retyped.
+- That names which differ only in their spacing are one rock, and that no name in the CSV has a
+  control character.
 - That the screen, the file and the CSV show the proved lengths, ranges and grades, and that the log
   is drawn at the right depths. The grades in the lanes and the CSV are compared with a model that
   tries every millimeter, src/joins.tests. Nothing checks the colors.

@@ -5,8 +5,11 @@ import ./measure { Angle, Length }
 
 pub type Rock = Text where it.size > 0
 
-// "Shale" and " shale" are the same rock.
-pub fn parse_rock(text: Str) -> Rock? { Rock.of(unicode.name_key(text)) }
+// "Red shale" and " red  shale" are the same rock. A control character counts as a space.
+pub fn parse_rock(text: Str) -> Rock? {
+  parts = unicode.split_where(text, char => char.is_space() or unicode.category(char) is :control)
+  Rock.of(unicode.name_key(parts.filter(part => not part.is_empty()).join(" ")))
+}
 
 pub data End { rock: Rock, angle: Angle }
 
