@@ -465,6 +465,28 @@ test "a piece that breaks keeps its confirmed fit, and the other piece keeps its
   expect layout(app.work.tray) == "1 2 | 4'=5'=3'"
 }
 
+test "a break's blank rock is refused if the piece's ends differ, and she can then type one" {
+  var app = App { work: brittle() }
+  _ = press(edit app, "c{right}")
+  confirmed = copy app.work
+  screen = press(edit app, "s350\r\r55\r")
+  expect app.work == confirmed and app.past.size == 1
+  expect screen.contains("End A is shale and end B is coal.") and not screen.contains("blank")
+
+  fitted = press(edit app, "{escape}s350\r\r55\rcoal\r\r")
+  expect selection(app) == "2: 350 mm, shale 41° over coal 55°, 10.300–10.950 m"
+  expect described(app, 5) == "5: 50 mm, coal 55° over coal 70°, 10.650–11.000 m"
+  expect fitted.contains("✓ good  shale 41° fits 1's")
+    and fitted.contains("✓ good  coal 55° fits 5's")
+}
+
+test "a break's blank rock is the piece's own, if both its ends have that" {
+  var app = App { work: brittle() }
+  expect press(edit app, "{down}s").contains("blank for the same as end A")
+  _ = press(edit app, "{escape}s50\r\r20\r")
+  expect described(app, 5) == "5: 150 mm, coal 20° over coal 43°, 10.050–11.000 m"
+}
+
 test "a break with a bad distance or angle is refused, and changes nothing" {
   (distance, angle, reason) = each(
     ("0", "55", "from 1 to 399."),
