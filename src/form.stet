@@ -115,6 +115,11 @@ pub fn Form.shape(self) -> Shape {
 
 // How far from end A a piece of this shape has broken, and what the break is like.
 pub fn Form.break_in(self, shape: Shape) -> (Length, End) {
+  // A rock that she didn't type is never a guess between two.
+  claim if succeeds and parse_rock(@fields[1].value) is none {
+    result.1.rock == shape.a.rock and result.1.rock == shape.b.rock
+  }
+
   if measure.parse_length(@fields[0].value) is some(distance) and distance < shape.length {
     return (
       distance,

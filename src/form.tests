@@ -1,3 +1,4 @@
+import ./actions { Kind, Sketch }
 import ./measure { Length }
 
 // An end, with a rock as the curator might have typed it.
@@ -48,6 +49,28 @@ test "a mistake names the field that it's in" {
   }
 
   panic("it was accepted")
+}
+
+test "a break's rock is the one that she typed, or else the only one that the piece has" (
+  sketch: Sketch,
+  typed: Kind?,
+) {
+  shape = sketch.shape()
+  var form = breakage(Piece { number: 1, shape })
+  for at, value in ["50", typed?.name else "", "40"] { form.fields[at].value = value }
+  expect form.fields[1].hint.contains("blank") == (sketch.a == sketch.b)
+
+  (_, face) = form.break_in(shape) catch mistake {
+    expect typed is none and sketch.a != sketch.b and mistake.field == 1
+    expect mistake.message.contains(sketch.a.name) and mistake.message.contains(sketch.b.name)
+    return
+  }
+
+  if typed is some(kind) {
+    expect face.rock == kind.rock()
+  } else {
+    expect face.rock == shape.a.rock and face.rock == shape.b.rock
+  }
 }
 
 test "a depth that's filled in for her reads back exactly" (depth: Depth) {

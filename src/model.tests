@@ -297,6 +297,7 @@ fn Model.correct(edit self, field: Field, typed: Shape) {
 fn Model.snap(edit self, distance: Int, rock: Rock?, angle: Angle) {
   whole = @selected() else return
   if not 1 <= distance < whole.shape.length { return }
+  if rock is none and whole.shape.a.rock != whole.shape.b.rock { return }
 
   var desk = copy @now.desk, kept = copy whole, added = copy whole
   face = End { rock: rock else whole.shape.a.rock, angle }
