@@ -69,9 +69,12 @@ details say so. Otherwise the log can't say, as also for a block with no range.
 
 ## When a piece breaks
 `s` asks how far from end A the selected piece has broken, and for the rock and the angle at the
-break. A blank rock means the same as end A's. The part with end A keeps the number, and the break
-becomes its end B. The other part gets the lowest free number, which the notice tells her to write on
-it. Its end A is the break, and its end B is the old one, with any fit or rulings that it had.
+break. If both ends have one rock, a blank means that. If they differ, she has to type a rock, which
+may be any.
+
+The part with end A keeps the number, and the break becomes its end B. The other part gets the lowest
+free number, which the notice tells her to write on it. Its end A is the break, and its end B is the
+old one, with any fit or rulings that it had.
 
 The two parts lie where the piece lay, facing as it did, and their fit is confirmed. It's one step to
 undo. A piece of 1 mm is too short to break.
@@ -149,6 +152,7 @@ out a panic. A *block* is a set of pieces that are confirmed as fitting, or one 
   Adding, correcting or removing a piece leaves the others alone.
 - A break puts two confirmed parts in the piece's place, facing as it did. The part with end A keeps
   the number, the other has the old end B, and both get the same rock and angle at the break.
+- If a break's rock is left blank and that's accepted, the break has the rock that both ends have.
 - The two parts total exactly the old length, so a break is never refused for lack of room. It changes
   no run's missing length, and no other piece's measurements, order or range. It may change grades.
 - Correcting a marker changes nothing else, so no piece moves. It's refused exactly when there's no
@@ -200,8 +204,8 @@ piece, "could lie" and "could touch" include runs that are already full.
 - That end A is the upper one until a piece is flipped, which pieces are taken as neighbors, and the
   table of grades, apart from what's proved above.
 - What the notices and the forms say, and when the details say that a block conflicts with the log.
-- Reading what's typed, including a break's limits and its blank rock, and that a correction changes
-  only the field that was retyped.
+- Reading what's typed, including a break's limits, that its blank rock is accepted when the ends have
+  one rock, and that a correction changes only the field that was retyped.
 - That names which differ only in their spacing are one rock, and that no name in the CSV has a
   control character.
 - That the screen, the file and the CSV show the proved lengths, ranges and grades, and that the log

@@ -42,9 +42,15 @@ pub fn correction(piece: Piece) -> Form {
 }
 
 pub fn breakage(piece: Piece) -> Form {
+  rock_hint: Text = if piece.shape.has_one_rock() {
+    "blank for the same as end A"
+  } else {
+    "such as {piece.shape.a.rock} or {piece.shape.b.rock}"
+  }
+
   fields: List<Field> = [
     Field { label: "Distance", hint: "millimeters from end A to the break" },
-    Field { label: "Break rock", hint: "blank for the same as end A" },
+    Field { label: "Break rock", hint: rock_hint },
     Field { label: "Break angle", hint: "to the axis, 90 is square" },
   ]
 
@@ -121,14 +127,19 @@ pub fn Form.break_in(self, shape: Shape) -> (Length, End) {
   }
 
   if measure.parse_length(@fields[0].value) is some(distance) and distance < shape.length {
-    return (
-      distance,
-      End { rock: parse_rock(@fields[1].value) else shape.a.rock, angle: @angle(2) },
-    )
+    return (distance, End { rock: @break_rock(shape), angle: @angle(2) })
   }
 
   message = "Give whole millimeters, from 1 to {shape.length - 1}."
   fail Mistake { field: 0, message }
+}
+
+fn Form.break_rock(self, shape: Shape) -> Rock {
+  if parse_rock(@fields[1].value) is some(typed) { return typed }
+  if shape.has_one_rock() { return shape.a.rock }
+
+  message = "End A is {shape.a.rock} and end B is {shape.b.rock}. Name the rock at the break."
+  fail Mistake { field: 1, message }
 }
 
 fn Form.angle(self, field: Size) -> Angle {

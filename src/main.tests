@@ -48,7 +48,7 @@ test "the work is saved, and the next run carries on from it" {
 test "a piece that was broken is still broken in the next run" {
   run_as_written()
   Fs.files["tray.json"] = tray_file.encode(brittle()).into_bytes()
-  Stdin.after(1s, "g2\rs150\r\r55\rurq")
+  Stdin.after(1s, "g2\rs150\rshale\r55\rurq")
   expect main() == 0 and saved_layout() == "1 2=5 | 3 4"
 
   Stdin.after(1s, "g5\rfq")

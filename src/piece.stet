@@ -18,6 +18,8 @@ pub End is Json
 // What the curator measures. She calls one end A and the other B, and they keep those names.
 pub data Shape { length: Length, a: End, b: End }
 
+pub fn Shape.has_one_rock(self) -> Bool { @a.rock == @b.rock }
+
 pub type Number = Int where it >= 1
 
 // End A is the upper one, unless the piece is flipped.

@@ -431,7 +431,7 @@ test "s breaks the selected piece into two that are confirmed, in one step" {
   var app = App { work: brittle() }
   expect press(edit app, "{right}s").contains("Break piece 2, which is 400 mm")
   app.form = none
-  screen = press(edit app, "s150\r\r55\r")
+  screen = press(edit app, "s150\rshale\r55\r")
   expect layout(app.work.tray) == "1 2=5 | 3 4" and screen.contains("11.000 m  300 mm missing")
   expect selection(app) == "2: 150 mm, shale 41° over shale 55°, 10.300–10.750 m"
   expect described(app, 5) == "5: 250 mm, shale 55° over coal 70°, 10.450–11.000 m"
@@ -447,7 +447,7 @@ test "s breaks the selected piece into two that are confirmed, in one step" {
 
 test "if end B was up, the new piece is the upper one" {
   var app = App { work: brittle() }
-  _ = press(edit app, "{right}fs150\r\r55\r")
+  _ = press(edit app, "{right}fs150\rshale\r55\r")
   expect layout(app.work.tray) == "1 5'=2' | 3 4"
   expect described(app, 5) == "5: 250 mm, coal 70° over shale 55°, 10.300–10.850 m"
   expect selection(app) == "2: 150 mm, shale 55° over shale 41°, 10.550–11.000 m"
@@ -497,12 +497,17 @@ test "a break with a bad distance or angle is refused, and changes nothing" {
     ("150", "", "from 0 to 90."),
   )
   var app = App { work: brittle() }
-  expect press(edit app, "{right}s{distance}\r\r{angle}\r").contains(reason)
+  expect press(edit app, "{right}s{distance}\rshale\r{angle}\r").contains(reason)
   expect press(edit app, "{escape}u").contains("nothing to undo") and app.work == brittle()
 }
 
 test "a refused break goes back to the field that's at fault, and a new form begins at the first" {
-  keys = each("400\r\r9\r\x7f\r\r\r", "40\r\r91\r\x7f\r", "7\r\r91\r{escape}s40\r\r9\r")
+  keys = each(
+    "400\rshale\r9\r\x7f\r\r\r",
+    "40\r\r9\rshale\r\r",
+    "40\rshale\r91\r\x7f\r",
+    "7\rshale\r91\r{escape}s40\rshale\r9\r",
+  )
   var app = App { work: brittle() }
   _ = press(edit app, "{right}s{keys}")
   expect selection(app) == "2: 40 mm, shale 41° over shale 9°, 10.300–10.640 m"
@@ -557,7 +562,7 @@ test "any piece can be broken, and that changes no missing length and no other p
   for piece in work.tray.pieces() {
     var app = App { work }
     typed = 1 + distance.floor_mod(piece.shape.length - 1)
-    _ = press(edit app, "g{piece.number}\rs{typed}\r\r45\r", size: (20, 6))
+    _ = press(edit app, "g{piece.number}\rs{typed}\rshale\r45\r", size: (20, 6))
     expect app.selected()?.piece.shape.length == typed
     for lane in 0..work.tray.lanes.size { expect app.work.tray.room(lane) == work.tray.room(lane) }
 

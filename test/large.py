@@ -58,7 +58,7 @@ try:
     wait_until(lambda: b"Run 1" in screen)
 
     # Break a piece in the middle of the loose block.
-    os.write(keyboard, b"g3500\rs139\r\r45\r")
+    os.write(keyboard, b"g3500\rs139\rshale\r45\r")
 
     # Confirm the fit of pieces 2991 and 2992, flip them, raise the first marker by 1 mm, and set
     # piece 1 loose.
