@@ -1,6 +1,9 @@
 import ./measure { Depth, Length }
 import ./rock_log { Span }
-import ./samples { coal_seam, cut, spill_with_ruling, tray_of, worked_example }
+import ./piece { Rock }
+import ./samples {
+  coal_seam, cut, face, one_run, shape_of, spill_with_ruling, tray_of, worked_example,
+}
 import ./screens { down, left, press }
 import ./tray { Place }
 
@@ -98,4 +101,26 @@ test "a ruled-out join is poor and says why, across a marker or with either end 
 test "a ruling doesn't affect the pieces' other ends" {
   line = details(spill_with_ruling(), "fg2\r1", "Top", 1)
   expect line.contains("shale 41° meets 1's shale 90°") and not line.contains("ruled out")
+}
+
+// All that's said about the selected piece's top and its bottom, with one space between words.
+fn join_details(screen: Str) -> (Text, Text) {
+  (_, some(from_top)) = screen.cut_text("\n Top ") else panic("the top isn't shown")
+  (top, some(rest)) = from_top.cut_text("\n Bottom ") else panic("the bottom isn't shown")
+  (bottom, some(_)) = rest.cut_text("\n Log ") else panic("the log isn't shown")
+  (top.words().list().join(" "), bottom.words().list().join(" "))
+}
+
+test "a long name hides neither a join's other angle nor the log's verdict" {
+  rock: Rock = each("sandstone", "fine-grained sandstone", "s".repeat(100))
+  shapes = [shape_of(300, (rock, 90), (rock, 40)), shape_of(200, (rock, 43), (rock, 70))]
+  var app = App { work: one_run(11_000, [(rock, 11_000)], shapes) }
+  is_ruled_out = each(false, true)
+  if is_ruled_out {
+    app.work.tray.toggle_ruling(face(0, 0, :bottom), face(0, 1, :top))
+  }
+
+  top = join_details(press(edit app, "g2\r")).0
+  expect top.starts_with(if is_ruled_out { "✗ poor ruled out by you: " } else { "✓ good " })
+  expect top.contains(" 43° meets 1's ") and top.ends_with(" 40°, log agrees")
 }
