@@ -1,11 +1,11 @@
-import ./measure { Depth, Length }
+import ./measure { Angle, Depth, Length }
 import ./rock_log { Span }
-import ./piece { Rock }
+import ./piece { Block, Number, Piece, Rock, parse_rock }
 import ./samples {
   coal_seam, cut, face, one_run, shape_of, spill_with_ruling, tray_of, worked_example,
 }
 import ./screens { down, left, press }
-import ./tray { Place }
+import ./tray { Place, Tray }
 
 // The lines about the selected piece, from the one that begins with `title`.
 fn details(work: Restoration, keys: Str, title: Str, count: Size) -> Text {
@@ -123,4 +123,61 @@ test "a long name hides neither a join's other angle nor the log's verdict" {
   top = join_details(press(edit app, "g2\r")).0
   expect top.starts_with(if is_ruled_out { "✗ poor ruled out by you: " } else { "✓ good " })
   expect top.contains(" 43° meets 1's ") and top.ends_with(" 40°, log agrees")
+}
+
+// A name may have wide letters or combining marks, and be of any length.
+type Repeats = Int where 1 <= it <= 40
+data DrawnEnd { text: Text, repeats: Repeats, angle: Angle }
+
+fn DrawnEnd.end(self) -> (Rock, Angle) {
+  (parse_rock("{@text}石e\u{301}\u{323}".repeat(@repeats)) else panic("it isn't blank"), @angle)
+}
+
+type Tie = free | ruled_out | confirmed
+type Columns = Int where 80 <= it <= 160
+
+test "at 80 by 24 or larger, both joins show all that their grades come from" (
+  ends: [DrawnEnd; 4],
+  ties: (Tie, Tie),
+  is_logged: Bool,
+  columns: Columns,
+) {
+  // The middle piece is selected. A file may give its neighbors any numbers.
+  (above, below): (Number, Number) = each((1, 3), (Int.max_value() - 1, Int.max_value()))
+  pieces = [
+    Piece { number: above, shape: shape_of(100, ("coal", 0), ends[0].end()) },
+    Piece { number: 2, shape: shape_of(100, ends[1].end(), ends[2].end()) },
+    Piece { number: below, shape: shape_of(100, ends[3].end(), ("coal", 0)) },
+  ]
+  var tray = Tray.restore([0, 1000], [pieces.map(piece => Block { pieces: [piece] }), []])
+    else panic("the pieces fit")
+  for (at, tie) in [(1, ties.1), (0, ties.0)] {
+    if tie is :ruled_out {
+      tray.toggle_ruling(face(0, at, :bottom), face(0, at + 1, :top))
+    }
+
+    if tie is :confirmed { tray.confirm_fit(Place { lane: 0, block: at }) }
+  }
+
+  var work = Restoration { tray }
+  if is_logged {
+    work.log.record(Span { top: 0, bottom: 1000 }, ends[1].end().0)
+  }
+
+  // This takes a row from the screen too.
+  var app = App { work, save_problem: "the disk is full" }
+  (top, bottom) = join_details(press(edit app, "g2\r", (columns, 24)))
+  joins = work.joins_above(work.slots(0), none)
+  for (shown, judged, tie, own, other, number) in [
+    (top, joins[1], ties.0, ends[1], ends[0], above),
+    (bottom, joins[2], ties.1, ends[2], ends[3], below),
+  ] {
+    join = judged else panic("the two pieces are neighbors")
+    verb = if tie is :confirmed { "fits" } else { "meets" }
+    verdict = if join.log is :unlogged { "can't say" } else { join.log.name }
+    expect shown.words().get(1) == join.grade().name
+    expect shown.contains("ruled out by you") == (tie is :ruled_out)
+    expect shown.contains(" {own.angle}° {verb} {number}'s ")
+    expect shown.ends_with(" {other.angle}°, log {verdict}")
+  }
 }
