@@ -51,6 +51,10 @@ and Alt-Backspace and Alt-d delete one. Anywhere else it does nothing.
 A join is graded by how far apart its two angles are, and by whether the log has those two rocks
 meeting at any depth where the join could be. A `!` marks a piece whose own ends conflict with the log.
 
+The details under the lanes spell out the selected piece's two joins. One that's too wide takes a
+second line, and a rock's name that's still too long ends in "…". So at 80 by 24 or larger, each shows
+its grade, any ruling, both angles, the other piece's number and the log's verdict.
+
 The log is allowed to be 10 mm off. A join agrees with it if it has the upper rock directly over the
 lower one within 10 mm of the join, and an end agrees if it has that rock within 10 mm of the end's
 own millimeter. Each has its own allowance. One that doesn't agree conflicts if the log has another
@@ -203,7 +207,8 @@ piece, "could lie" and "could touch" include runs that are already full.
   and that Enter, `c` and `x` act on the highlighted one. test/mates.py times it.
 - That end A is the upper one until a piece is flipped, which pieces are taken as neighbors, and the
   table of grades, apart from what's proved above.
-- What the notices and the forms say, and when the details say that a block conflicts with the log.
+- What the notices and the forms say, that a join's details fit on the screen, and when they say that
+  a block conflicts with the log.
 - Reading what's typed, including a break's limits, that its blank rock is accepted when the ends have
   one rock, and that a correction changes only the field that was retyped.
 - That names which differ only in their spacing are one rock, and that no name in the CSV has a

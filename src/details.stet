@@ -11,10 +11,14 @@ import ./restoration { Restoration, Slot }
 import ./rock_log { Verdict }
 
 const rows = 4
+const heading_width = 10
 
-pub fn show(app: App) {
+// On a narrower screen the lines are cut off at its edge, since the lanes need the rows more.
+const min_columns = 80
+
+pub fn show(app: App, columns: Size) {
   lane = app.cursor.lane
-  if app.selected() is some(slot) { return show_piece(app, slot) }
+  if app.selected() is some(slot) { return show_piece(app, slot, columns) }
 
   ui.column(height: :fixed(rows), () => {
     if lane < app.work.tray.loose_lane() {
@@ -25,7 +29,7 @@ pub fn show(app: App) {
   })
 }
 
-fn show_piece(app: App, slot: Slot) {
+fn show_piece(app: App, slot: Slot, columns: Size) {
   slots = app.work.slots(app.cursor.lane)
   above = slots.get(app.cursor.slot - 1) else app.work.slot_above(app.cursor.lane)
   below = slots.get(app.cursor.slot + 1) else app.work.slot_below(app.cursor.lane)
@@ -35,10 +39,20 @@ fn show_piece(app: App, slot: Slot) {
   // A confirmed join conflicts only if the log leaves no position for its block.
   is_block_in_conflict =
     (slot.index > 0 and top?.log == :conflicts) or (slot.fits_next and bottom?.log == :conflicts)
-  ui.column(height: :fixed(if is_block_in_conflict { rows + 1 } else { rows }), () => {
+  room = max(columns, min_columns) - heading_width
+  top_lines = end_lines(slot, above, top, is_top: true, room: room)
+  bottom_lines = end_lines(slot, below, bottom, is_top: false, room: room)
+  height = 2 + top_lines.size + bottom_lines.size + Int(is_block_in_conflict)
+  ui.column(height: :fixed(height), () => {
     line("Piece {slot.piece.number}", [Run { text: summary(slot) }])
-    line("Top", end_runs(slot, above, top, is_top: true))
-    line("Bottom", end_runs(slot, below, bottom, is_top: false))
+    for at, runs in top_lines {
+      line(if at == 0 { "Top" } else { "" }, runs)
+    }
+
+    for at, runs in bottom_lines {
+      line(if at == 0 { "Bottom" } else { "" }, runs)
+    }
+
     line("Log", [verdict_run(app.work.verdict(slot)), logged(app.work, slot.range)])
     if is_block_in_conflict {
       text = "the confirmed pieces conflict with the log together"
@@ -48,8 +62,8 @@ fn show_piece(app: App, slot: Slot) {
 }
 
 fn line(title: Str, runs: List<Run>) {
-  heading: List<Run> = [Run { text: " {title} ".pad_end(10), style: Style { bold: true } }]
-  ui.styled_text(heading + runs, wraps: false)
+  heading = Run { text: " {title} ".pad_end(heading_width), style: Style { bold: true } }
+  ui.styled_text([heading] + runs, wraps: false)
 }
 
 fn summary(slot: Slot) -> Text {
@@ -65,20 +79,43 @@ fn summary(slot: Slot) -> Text {
   }
 }
 
-fn end_text(end: End) -> Text { "{end.rock} {end.angle}°" }
+// An end's rock and angle, and the words around them.
+data Phrase { before: List<Run> = [], end: End, after: List<Run> = [] }
 
-fn end_runs(slot: Slot, neighbor: Slot?, judged: Join?, is_top: Bool) -> List<Run> {
+fn Phrase.runs(self, rock: Str) -> List<Run> {
+  @before + [Run { text: "{rock} {@end.angle}°" }] + @after
+}
+
+fn Phrase.whole(self) -> List<Run> { @runs(@end.rock) }
+
+// Only the rock's name is shortened.
+fn Phrase.within(self, room: Int) -> List<Run> {
+  @runs(tui.truncate(@end.rock, max(room - tui.row_width(@runs("")), 1)))
+}
+
+// A join that's too wide for one line gets a line for each of its ends.
+fn end_lines(
+  slot: Slot,
+  neighbor: Slot?,
+  judged: Join?,
+  is_top: Bool,
+  room: Int,
+) -> List<List<Run>> {
   end = if is_top { slot.piece.top() } else { slot.piece.bottom() }
-  (some(other), some(join)) = (neighbor, judged) else return [Run { text: end_text(end) }]
+  (some(other), some(join)) = (neighbor, judged) else return [Phrase { end }.within(room)]
   (grade, facing) = (join.grade(), if is_top { join.upper } else { join.lower })
   mark = palette.grade_mark(grade)
   verb = if other.place == slot.place { "fits" } else { "meets" }
   ruling = if join.is_ruled_out { "ruled out by you: " } else { "" }
-  [
-    Run { ..mark, text: "{mark.text} {grade.name}  {ruling}" },
-    Run { text: "{end_text(end)} {verb} {other.piece.number}'s {end_text(facing)}, log " },
-    verdict_run(join.log),
-  ]
+  own = Phrase { before: [Run { ..mark, text: "{mark.text} {grade.name}  {ruling}" }], end }
+  theirs = Phrase {
+    before: [Run { text: "{verb} {other.piece.number}'s " }],
+    end: facing,
+    after: [Run { text: ", log " }, verdict_run(join.log)],
+  }
+
+  both = own.whole() + [Run { text: " " }] + theirs.whole()
+  if tui.row_width(both) <= room { [both] } else { [own.within(room), theirs.within(room)] }
 }
 
 fn verdict_run(verdict: Verdict) -> Run {

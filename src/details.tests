@@ -181,3 +181,18 @@ test "at 80 by 24 or larger, both joins show all that their grades come from" (
     expect shown.ends_with(" {other.angle}°, log {verdict}")
   }
 }
+
+test "a join stays on one line while that holds it, and then takes one for each end" {
+  shapes = [cut(300, "black shale", "black shale"), cut(200, "black shale", "black shale")]
+  var app = App { work: one_run(11_000, [("black shale", 11_000)], shapes) }
+  app.work.tray.toggle_ruling(face(0, 0, :bottom), face(0, 1, :top))
+  own = "\n Bottom   ✗ poor  ruled out by you: black shale 40°"
+  other = "meets 2's black shale 40°, log agrees\n Log "
+  expect press(edit app, "", (89, 24)).contains("{own} {other}")
+  expect press(edit app, "", (88, 24)).contains("{own}\n          {other}")
+}
+
+test "a long name doesn't hide the angle of an end that has no join" {
+  work = one_run(11_000, [], [cut(300, "s".repeat(100), "shale")])
+  expect details(work, "", "Top", 1) == "Top      {"s".repeat(85)}… 40°"
+}

@@ -58,11 +58,28 @@ const help = """
   """
 
 pub fn show(edit app: App) {
+  ui.with_size((columns, _) => draw(app, columns))
+  for (key, command) in bindings {
+    if ui.is_pressed(key) { app.perform(command) }
+  }
+
+  for run, digit in "123456789".char_list() {
+    if ui.is_pressed(:char(digit)) { app.perform(:send_to_run(run)) }
+  }
+
+  if ui.is_pressed(:char('q')) { ui.quit() }
+  if ui.is_pressed(:char('?')) { app.shows_help = true }
+  if app.shows_help { help_dialog(edit app) }
+  form_dialog(edit app)
+  mate_dialog.show(edit app)
+}
+
+fn draw(app: App, columns: Size) {
   palette = Palette(app.work)
   title_bar(app)
   ui.canvas((edit frame) => lanes.draw(edit frame, app, palette))
   ui.styled_text(palette.legend(), wraps: false)
-  details.show(app)
+  details.show(app, columns)
   status_line(app)
   key_line([
     ("←↑↓→", "select"),
@@ -83,20 +100,6 @@ pub fn show(edit app: App) {
     ("?", "help"),
     ("q", "quit"),
   ])
-
-  for (key, command) in bindings {
-    if ui.is_pressed(key) { app.perform(command) }
-  }
-
-  for run, digit in "123456789".char_list() {
-    if ui.is_pressed(:char(digit)) { app.perform(:send_to_run(run)) }
-  }
-
-  if ui.is_pressed(:char('q')) { ui.quit() }
-  if ui.is_pressed(:char('?')) { app.shows_help = true }
-  if app.shows_help { help_dialog(edit app) }
-  form_dialog(edit app)
-  mate_dialog.show(edit app)
 }
 
 fn title_bar(app: App) {
