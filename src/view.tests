@@ -205,6 +205,20 @@ test "a flipped piece is corrected by its ends' names, and stays where it is" {
   expect layout(app.work.tray) == "1 2' 3 | 4 | 5"
 }
 
+test "a correction that changes nothing closes the form, and is no step" {
+  var app = App { work: brittle() }
+  _ = press(edit app, "fue\r{each("", "\x15SHALE", " ")}\r\r\r\r")
+  expect app.form is none and not press(edit app, "r").contains("nothing to redo")
+  expect layout(app.work.tray) == "1' 2 | 3 4"
+  expect press(edit app, "uu").contains("nothing to undo") and app.work == brittle()
+}
+
+test "a correction that changes something is one step, and ends redo" {
+  var app = App { work: brittle() }
+  expect press(edit app, "fue\x15299\r\r\r\r\rr").contains("nothing to redo")
+  expect app.past.size == 1 and app.selected()?.piece.shape.length == 299
+}
+
 test "a correction that would overfill the run is refused" {
   var app = App { work: worked_example() }
   expect press(edit app, "e\x15301\r\r\r\r\r").contains("overfill the run by 1 mm")
