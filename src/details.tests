@@ -176,7 +176,9 @@ test "at 80 by 24 or larger, both joins show all that their grades come from" (
     verb = if tie is :confirmed { "fits" } else { "meets" }
     verdict = if join.log is :unlogged { "can't say" } else { join.log.name }
     expect shown.words().get(1) == join.grade().name
-    expect shown.contains("ruled out by you") == (tie is :ruled_out)
+    (_, some(after_grade)) = shown.cut_text(" {join.grade().name} ") else panic("it has a grade")
+    ruling = "ruled out by you: "
+    expect after_grade.starts_with(ruling) == (tie is :ruled_out or own.end().0.starts_with(ruling))
     expect shown.contains(" {own.angle}° {verb} {number}'s ")
     expect shown.ends_with(" {other.angle}°, log {verdict}")
   }
