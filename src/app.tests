@@ -1,7 +1,8 @@
 import ./actions { Action, Actions, Start }
 import ./model { Desk, Model, Snapshot }
 import ./piece { EndName }
-import ./screens { down, press, up }
+import ./screens { down, escape, press, up }
+import ./tray_file
 
 // The end that this action would have highlighted in the list of mates.
 fn highlighted(app: App, action: Action) -> EndName? {
@@ -47,6 +48,28 @@ test "a session that begins with rulings agrees with the model" (
   }
 
   check_against_model(start, ruling + actions)
+}
+
+// Taking each action twice makes many that change nothing, such as the same entry in the log.
+test "only what changes the saved tray is a step to undo, or ends redo" (
+  start: Start,
+  actions: [Action; 20],
+) {
+  set_time_limit(120s)
+  var app = App { work: start.work() }
+  for action in actions.flat_map(each => [each, each]) {
+    if action is :undo | :redo { continue }
+
+    // This leaves something to redo.
+    _ = press(edit app, "m20\r{escape}u", size: (20, 6))
+    (saved, past, undone) = (tray_file.encode(app.work), copy app.past, copy app.undone)
+    _ = press(edit app, action.keys(app.selected()?.piece), size: (20, 6))
+    if tray_file.encode(app.work) == saved {
+      expect app.past.size == past.size and app.undone == undone
+    } else {
+      expect app.past.size == past.size + 1 and app.undone.is_empty()
+    }
+  }
 }
 
 test "a carry reads as a refusal only if nothing moved, and a jump says where it went" (

@@ -8,11 +8,13 @@ import ./restoration { Restoration }
 // A lane is a flat list of these. `is_fitted` says that a piece is confirmed with the one above it.
 pub data Entry { piece: Piece, is_fitted: Bool }
 
-// The log has the rock for each decimeter. Each ruling is kept both ways round.
+// The log has the rock for each decimeter, and `log_tops` has where its intervals begin. Each ruling
+// is kept both ways round.
 pub data Desk {
   markers: List<Int>,
   lanes: List<List<Entry>>,
   log: Map<Int, Rock>,
+  log_tops: Set<Int>,
   rulings: Set<(EndName, EndName)>,
 }
 
@@ -31,7 +33,8 @@ pub fn Desk.of(work: Restoration) -> Desk {
     rulings.extend([(pair.first, pair.second), (pair.second, pair.first)])
   }
 
-  Desk { markers: work.tray.markers.map(marker => Int(marker)), lanes, log, rulings }
+  log_tops = Set.of(work.log.intervals.map(each => Int(each.span.top)))
+  Desk { markers: work.tray.markers.map(marker => Int(marker)), lanes, log, log_tops, rulings }
 }
 
 fn Entry.upper_end(self) -> EndName {
@@ -95,9 +98,10 @@ fn Model.find(edit self, number: Int?) {
   @point_at(@now.lane, @now.slot)
 }
 
-// Makes the change, unless it overfills a run.
+// Makes the change, unless it overfills a run. If nothing is different, it's no step.
 fn Model.propose(edit self, desk: Desk) -> Bool {
   if desk.is_overfull() { return false }
+  if desk == @now.desk { return true }
 
   number = @selected()?.number
   @past.push(@now)
@@ -143,6 +147,8 @@ pub fn Model.apply(edit self, action: Action, highlighted: EndName? = none) {
         }
       }
 
+      desk.log_tops.extend([100 * top, 100 * bottom])
+      desk.log_tops.retain(depth => desk.log.has(depth) and not 100 * top < depth < 100 * bottom)
       _ = @propose(desk)
     }
     :add(sketch) => @add(sketch.shape())
@@ -249,7 +255,7 @@ fn Model.bring(edit self, side: Side, mate: EndName, choice: Choice) {
     desk.toggle_fit(@now.lane, if side is :top { at + block.size } else { at })
   }
 
-  if desk != @now.desk { _ = @propose(desk) }
+  _ = @propose(desk)
   @find(mate.number)
 }
 
