@@ -24,6 +24,7 @@ None.
 15. No key that I press with Alt closes a form or changes the tray.
 16. Names that differ only in how their words are spaced are one rock, and no name in the CSV has a
     control character.
+17. Only a real change to the tray is a step to undo, or ends redo.
 
 ## Other rules
 - No core lies above the first marker or below the last, so the tray's two ends are markers too.
@@ -49,7 +50,7 @@ None.
   poor anyway. The ruling stays.
 - Ruled-out rows are ordered by the grade that they'd have with no ruling.
 - While the list is open, only its own keys work. In an empty one, only Esc does anything.
-- Enter on a mate that's already in place only selects it, and what was undone can still be redone.
+- Enter on a mate that's already in place only selects it.
 - When a piece breaks, its old end B keeps its rulings and its confirmed fit, under the new piece's
   number. The break's two faces begin with no rulings.
 - A break's fit is confirmed even if the log conflicts with it, and is graded like any other.
@@ -57,7 +58,9 @@ None.
 - A marker that's added inside a run keeps as many pieces above it as fit, and puts the rest below.
   If they don't fit there, the first of them goes loose, with any that are confirmed with it.
 - Removing a marker joins its two runs. If it's the first or the last, its run's pieces go loose.
-- A new log interval replaces whatever it overlaps, and one with no rock erases it.
+- A new log interval replaces whatever it overlaps, and one with no rock erases it. One that splits or
+  merges intervals is a step to undo, even if every depth keeps its rock, since the details and the
+  file show the intervals.
 - Rock names are free text, and are kept in lower case, with ß as ss and ς as σ, even if they come
   from a file that was written by hand. A file with a blank one is refused.
 - White space and control characters in a name are what Unicode calls so. Its format characters, such

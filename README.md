@@ -43,7 +43,7 @@ In the example, press `↓` `↓` to reach the loose pieces, and `1` to send the
 | `f` | Flip it. |
 | `c` | Confirm its fit with the next piece, or release that fit. |
 | `t`, `b` | List the likely mates of its top or its bottom, or of its block's if it has confirmed fits. |
-| `u`, `r`, `?`, `q` | Undo, redo, help, quit. |
+| `u`, `r`, `?`, `q` | Undo, redo, help, quit. An entry that changes nothing is no step to undo, and doesn't end redo. |
 
 A key that's pressed with Alt is neither Esc nor a command. In a form, Alt-b and Alt-f move by a word,
 and Alt-Backspace and Alt-d delete one. Anywhere else it does nothing.
@@ -199,7 +199,7 @@ piece, "could lie" and "could touch" include runs that are already full.
 - No ruling names a piece that isn't there, one piece twice, or a confirmed fit.
 
 ## What's only tested
-- That each key asks for the right change, and that undo and redo step through those changes.
+- That each key asks for the right change, and that undo and redo step through just the real ones.
   Generated keys on generated trays are compared with a plain model, src/model.tests. That also
   covers which run a piece ends up in when a marker is added or removed, and in what order.
 - That no key with Alt closes a form or changes the tray, and that outside a form it does nothing.

@@ -219,8 +219,7 @@ fn App.bring_mate(edit self, confirms: Bool) {
     @notice = confirmed_notice(takes_back: mate.join.is_ruled_out)
   }
 
-  // It may have been in place already, and then there's nothing to undo.
-  if tray != @work.tray { @change((edit work) => work.tray = tray) }
+  @change((edit work) => work.tray = tray)
   _ = @select(mate.name.number)
   @mate_list = none
 }
@@ -267,9 +266,12 @@ fn App.go_to(edit self, version: Version) -> Version {
 }
 
 // Every change to the work goes through here. The cursor stays on its piece, wherever that ends up.
+// One that leaves the work as it was is no step to undo, and doesn't end redo.
 fn App.change(edit self, apply: fn(edit Restoration) fails Refusal) {
   (before, selected) = (@version(), @selected())
   apply(edit @work)
+  if @work == before.work.value { return }
+
   @past.push(before)
   @undone.clear()
   if not (selected is some(slot) and @select(slot.piece.number)) {

@@ -8,8 +8,8 @@ import ./restoration { Restoration }
 // A lane is a flat list of these. `is_fitted` says that a piece is confirmed with the one above it.
 pub data Entry { piece: Piece, is_fitted: Bool }
 
-// The log has the rock for each decimeter, and `log_tops` has where its intervals begin. Each ruling
-// is kept both ways round.
+// The log has the rock for each decimeter, and `log_tops` has where its intervals begin. Each
+// ruling is kept both ways round.
 pub data Desk {
   markers: List<Int>,
   lanes: List<List<Entry>>,

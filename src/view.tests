@@ -219,6 +219,12 @@ test "a correction that changes something is one step, and ends redo" {
   expect app.past.size == 1 and app.selected()?.piece.shape.length == 299
 }
 
+test "a log entry that's already there, or that erases nothing, is no step" {
+  var app = App { work: brittle() }
+  _ = press(edit app, "ful\x15{each("10\r10.5\rShale", "11\r12\r")}\r{escape}r")
+  expect layout(app.work.tray) == "1' 2 | 3 4" and app.past.size == 1
+}
+
 test "a correction that would overfill the run is refused" {
   var app = App { work: worked_example() }
   expect press(edit app, "e\x15301\r\r\r\r\r").contains("overfill the run by 1 mm")
