@@ -113,6 +113,11 @@ smaller difference of angles, the lower number, and A before B. Ruled-out rows g
 wherever they meet, on the screen and in the CSV, whatever the table above gives. The ruling is saved
 with the tray, and lasts until she takes it back, confirms that join or removes either piece.
 
+A ruling across a marker isn't in either end's list if neither run has room for the other's piece. To
+take it back, select the piece above the marker and press `0` to set it loose. Press `b`, then `x` on
+the ruled-out row, and Esc. The run's digit then sends the piece back to where it was, as does
+carrying it to that run.
+
 ## Limits
 - A terminal sends Alt and a key as Esc and that key, so the two are taken as Alt if they arrive
   together, or within 50 ms. A key that follows Esc that quickly, as over a slow link or while the

@@ -86,3 +86,7 @@ I didn't try a file that the user may not write, since I ran as root.
    with two pieces of "fine-grained sandstone" at 40° and 43°, the details end in "sandstone 4…".
 10. **A correction that changes nothing ends redo.** `f`, `u`, `e`, Enter five times, and `r` says
     that there's nothing to redo. Enter on a mate that's already in place keeps it.
+
+## What the owner decided
+The bug and cases 5, 8, 9 and 10 were fixed. Cases 1 to 4, 6 and 7 are settled as the program stands,
+and README.md says how to take back the ruling in case 7.

@@ -1,6 +1,6 @@
 import ./piece { Shape }
 import ./restoration { Restoration }
-import ./samples { cut, layout, one_run, shape_of, spill, spill_with_ruling, tray_with }
+import ./samples { cut, face, layout, one_run, shape_of, spill, spill_with_ruling, tray_with }
 import ./screens { down, escape, left, paste, press, render, up }
 import ./tray_file
 
@@ -205,6 +205,17 @@ test "a ruling outlasts a correction, but doesn't pass to a new piece with the s
   screen = press(edit app, "{escape}{down}xa190\rshale\r41\r\r70\r{escape}g1\rb")
   expect listed(screen)[0] == "✓ good 2A shale 41° 190 mm loose"
   expect listed(press(edit app, "{escape}uug1\rb")).last() == ruled_out
+}
+
+test "a ruling across a marker, between full runs, is taken back from the loose lane" {
+  shapes: List<Shape> = [cut(100, "shale", "shale"), cut(100, "shale", "shale")]
+  unruled = Restoration { tray: tray_with([0, 200, 400], [shapes, shapes]) }
+  var app = App { work: unruled }
+  app.work.tray.toggle_ruling(face(0, 1, :bottom), face(1, 0, :top))
+  expect not names(press(edit app, "g2\rb")).contains("3A")
+  expect highlighted(edit app, "{escape}0b{down.repeat(5)}").starts_with("ruled out 3A")
+  _ = press(edit app, "x{escape}1")
+  expect app.work == unruled
 }
 
 test "a piece whose rock has a stray space agrees with the log, and is listed as a mate" {
