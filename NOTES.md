@@ -65,6 +65,7 @@ None.
   from a file that was written by hand. A file with a blank one is refused.
 - White space and control characters in a name are what Unicode calls so. Its format characters, such
   as a zero-width space or a mark of direction, are neither, and are kept.
+- A control character that's typed by itself in a form is a key, as Tab is, and adds nothing to a name.
 - There are seven patterns for rocks, and then they repeat.
 - A new piece gets the lowest number that isn't in use.
 - Distances are whole millimeters, and depths are from 0 to 99999.999 m.

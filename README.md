@@ -161,7 +161,8 @@ out a panic. A *block* is a set of pieces that are confirmed as fitting, or one 
   Adding, correcting or removing a piece leaves the others alone.
 - A break puts two confirmed parts in the piece's place, facing as it did. The part with end A keeps
   the number, the other has the old end B, and both get the same rock and angle at the break.
-- If a break's rock is left blank and that's accepted, the break has the rock that both ends have.
+- A break's form only accepts a blank rock if both ends have one rock, and then gives that one. What
+  counts as blank is only tested.
 - The two parts total exactly the old length, so a break is never refused for lack of room. It changes
   no run's missing length, and no other piece's measurements, order or range. It may change grades.
 - Correcting a marker changes nothing else, so no piece moves. It's refused exactly when there's no
