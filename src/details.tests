@@ -6,6 +6,7 @@ import ./samples {
 }
 import ./screens { down, left, press }
 import ./tray { Place, Tray }
+import ./view
 
 // The lines about the selected piece, from the one that begins with `title`.
 fn details(work: Restoration, keys: Str, title: Str, count: Size) -> Text {
@@ -192,6 +193,19 @@ test "a join stays on one line while that holds it, and then takes one for each 
   other = "meets 2's black shale 40°, log agrees\n Log "
   expect press(edit app, "", (89, 24)).contains("{own} {other}")
   expect press(edit app, "", (88, 24)).contains("{own}\n          {other}")
+}
+
+test "the details follow the screen's width when it's resized" {
+  shapes = [cut(300, "sandstone", "sandstone"), cut(200, "sandstone", "sandstone")]
+  var app = App { work: one_run(11_000, [("sandstone", 11_000)], shapes) }
+  app.work.tray.toggle_ruling(face(0, 0, :bottom), face(0, 1, :top))
+  var session = ui.Session.new((120, 24))
+  for columns in [120, 80, 120] {
+    session.resize((columns, 24))
+    frame = session.render((edit provider) => with ui.View = edit provider { view.show(edit app) })
+    expect join_details(frame.text()).1.ends_with(" 40°, log agrees")
+    expect frame.text().contains("40° meets") == (columns == 120)
+  }
 }
 
 test "a long name doesn't hide the angle of an end that has no join" {
